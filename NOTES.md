@@ -1,0 +1,22 @@
+# Notes
+
+## Open questions about the spec
+
+- **How closely must the targets be reproduced?** The spec gives a tolerance only for charge. We
+  use 1e-6, in pH and in the saturation index.
+- **Which chemical is the obstacle when both doses would be negative?** We name both.
+- **Do the activity coefficients change with the doses?** The chemist supplies one set, so we use
+  it for the water both before and after treatment.
+- **Do ions form pairs, such as CaHCO3+ or CaSO4?** The spec names none, so we model none. The
+  other ions and the acid's anion only carry charge.
+
+## Rules that must always hold
+
+1. The doses that I'm given, solved forward, bring my water to both of my targets.
+2. Positive and negative charges in the treated water balance within 1e-10 eq/L.
+3. I'm never told to add a negative dose. If my targets would take one, I'm refused and told which
+   chemical is the obstacle.
+4. I'm never told that targets can't be reached when they can.
+5. An imbalance in my analysis is reported and carried as an inert ion. It never changes my pH or
+   my doses.
+6. Treatment adds only what's dosed: no carbonate comes or goes, and calcium rises by just the lime.
