@@ -1,0 +1,88 @@
+// The equilibria of water, dissolved carbonate and calcium carbonate. Concentrations are in mol/L.
+
+pub type Finite = F64 where it.is_finite(), "must be a finite number"
+pub type Coefficient = F64 where 0.0 < it <= F64.max_value(), "must be a finite number above 0"
+
+// Each of these is minus the base-ten logarithm of a constant that relates activities, shown as {}.
+pub data Constants {
+  pk1: Finite,   // {H+} {HCO3-} / {H2CO3}
+  pk2: Finite,   // {H+} {CO3--} / {HCO3-}
+  pkw: Finite,   // {H+} {OH-}
+  pksp: Finite,  // {Ca++} {CO3--} at saturation
+}
+
+// A species' activity is its concentration times its coefficient.
+pub data Coefficients {
+  hydrogen: Coefficient,
+  hydroxide: Coefficient,
+  carbonic_acid: Coefficient,
+  bicarbonate: Coefficient,
+  carbonate: Coefficient,
+  calcium: Coefficient,
+}
+
+// The numbers are too large, too small or too far apart for a 64-bit float to give a sure answer.
+// This says nothing about whether the chemistry has one.
+pub data BeyondPrecision {}
+
+// Passes on a positive number, unless it has overflowed or lost digits to underflow.
+pub fn full_precision(x: F64) -> F64 {
+  if not (F64.smallest_normal() <= x <= F64.max_value()) { fail BeyondPrecision {} }
+  x
+}
+
+pub fn antilog(exponent: F64) -> F64 { full_precision(F64(10).pow(exponent)) }
+
+// The constants with the activity coefficients folded in, so that they relate concentrations,
+// shown as [], to the activity of hydrogen ions, which is what pH measures.
+pub data Equilibria {
+  k1: F64,       // {H+} [HCO3-] / [H2CO3]
+  k2: F64,       // {H+} [CO3--] / [HCO3-]
+  kw: F64,       // {H+} [OH-]
+  log_ksp: F64,  // log10([Ca++] [CO3--]) at saturation
+  hydrogen_coefficient: F64,
+}
+
+pub fn Equilibria.new(constants: Constants, gamma: Coefficients) -> Equilibria {
+  Equilibria {
+    k1: antilog(gamma.carbonic_acid.log10() - gamma.bicarbonate.log10() - constants.pk1),
+    k2: antilog(gamma.bicarbonate.log10() - gamma.carbonate.log10() - constants.pk2),
+    kw: antilog(-gamma.hydroxide.log10() - constants.pkw),
+    log_ksp: -gamma.calcium.log10() - gamma.carbonate.log10() - constants.pksp,
+    hydrogen_coefficient: full_precision(gamma.hydrogen),
+  }
+}
+
+// The concentrations that depend on pH. Carbonic acid includes dissolved carbon dioxide.
+pub data Species {
+  hydrogen: F64,
+  hydroxide: F64,
+  carbonic_acid: F64,
+  bicarbonate: F64,
+  carbonate: F64,
+}
+
+pub fn Equilibria.species(self, total_carbonate: F64, hydrogen_activity: F64) -> Species {
+  // Each form has its own quotient, so that a ratio that overflows makes it 0 and spoils no other.
+  h = hydrogen_activity
+  Species {
+    hydrogen: h / @hydrogen_coefficient,
+    hydroxide: @kw / h,
+    carbonic_acid: total_carbonate / (1.0 + @k1 / h * (1.0 + @k2 / h)),
+    bicarbonate: total_carbonate / (h / @k1 + 1.0 + @k2 / h),
+    carbonate: total_carbonate / (1.0 + h / @k2 * (1.0 + h / @k1)),
+  }
+}
+
+// The net negative charge of these species, in eq/L. Lime raises it, and acid lowers it.
+pub fn Species.alkalinity(self) -> F64 { @bicarbonate + 2.0 * @carbonate + @hydroxide - @hydrogen }
+
+// This is minus infinity for water with no calcium or no carbonate.
+pub fn Equilibria.saturation_index(self, calcium: F64, carbonate: F64) -> F64 {
+  calcium.log10() + carbonate.log10() - @log_ksp
+}
+
+// Returns the calcium that gives this saturation index.
+pub fn Equilibria.calcium_for(self, saturation_index: F64, carbonate: F64) -> F64 {
+  antilog(saturation_index + @log_ksp - full_precision(carbonate).log10())
+}
