@@ -1,4 +1,5 @@
 // Inputs that the tests share.
+import ./analysis { Analysis, Ion }
 import ./equilibrium { Coefficients, Constants }
 
 // Calcite and fresh water at 25 C.
@@ -14,6 +15,18 @@ pub const coefficients = Coefficients {
   calcium: 0.73,
 }
 
+pub const soft_water = Analysis {
+  ph: 7.2,
+  calcium_mol_per_l: 4e-4,
+  total_carbonate_mol_per_l: 1.2e-3,
+  other_ions: [
+    Ion { name: "sodium", charge: 1, mol_per_l: 5e-4 },
+    Ion { name: "magnesium", charge: 2, mol_per_l: 2e-4 },
+    Ion { name: "chloride", charge: -1, mol_per_l: 3e-4 },
+    Ion { name: "sulfate", charge: -2, mol_per_l: 1.5e-4 },
+  ],
+}
+
 // A generated position in a range.
 pub type Step = Int where 0 <= it <= 1000
 
@@ -24,4 +37,19 @@ pub fn magnitude(low: F64, high: F64, step: Step) -> F64 { F64(10).pow(between(l
 
 pub fn is_close(actual: F64, expected: F64) -> Bool {
   actual.is_near(expected, 1e-12 * expected.abs())
+}
+
+// A generated water, from nearly pure to brine, whose analysis is seldom balanced.
+pub data Sample { ph: Step, calcium: Step, carbonate: Step, sodium: Step, sulfate: Step }
+
+pub fn Sample.analysis(self) -> Analysis {
+  Analysis {
+    ph: between(2.0, 12.0, @ph),
+    calcium_mol_per_l: magnitude(-7.0, -1.0, @calcium),
+    total_carbonate_mol_per_l: magnitude(-7.0, -1.0, @carbonate),
+    other_ions: [
+      Ion { name: "sodium", charge: 1, mol_per_l: magnitude(-6.0, 0.5, @sodium) },
+      Ion { name: "sulfate", charge: -2, mol_per_l: magnitude(-6.0, 0.0, @sulfate) },
+    ],
+  }
 }

@@ -1,0 +1,81 @@
+// Water at equilibrium, and its balance of charge. Concentrations are in mol/L and charges in eq/L.
+import math
+import ./analysis { Analysis, Ion }
+import ./equilibrium { BeyondPrecision, Equilibria, Species, antilog }
+
+// Amounts of positive and negative charge. Neither is below 0.
+pub data Charges { positive: F64, negative: F64 }
+
+pub fn Charges.net(self) -> F64 { @positive - @negative }
+pub fn Charges.gross(self) -> F64 { @positive + @negative }
+
+// The amounts that stay the same whatever the pH, since no gas escapes and no solid forms.
+pub data Totals {
+  calcium: F64,
+  carbonate: F64,
+  other_ions: Charges,
+  inert_ion: F64,  // The signed charge that makes up for the analysis's imbalance.
+  acid_anion: F64,
+}
+
+pub data Water { totals: Totals, ph: F64, saturation_index: F64, species: Species }
+
+fn Water.new(equilibria: Equilibria, totals: Totals, hydrogen_activity: F64) -> Water {
+  species = equilibria.species(totals.carbonate, hydrogen_activity)
+  Water {
+    totals,
+    ph: -hydrogen_activity.log10(),
+    saturation_index: equilibria.saturation_index(totals.calcium, species.carbonate),
+    species,
+  }
+}
+
+pub fn Water.charges(self) -> Charges {
+  Charges {
+    positive: @species.hydrogen
+      + 2.0 * @totals.calcium
+      + @totals.other_ions.positive
+      + max(@totals.inert_ion, 0.0),
+    negative: @species.hydroxide
+      + @species.bicarbonate
+      + 2.0 * @species.carbonate
+      + @totals.other_ions.negative
+      + @totals.acid_anion
+      + max(-@totals.inert_ion, 0.0),
+  }
+}
+
+// The sums are exact, so that their rounding doesn't grow with the length of the list.
+fn charges_of(ions: [Ion]) -> Charges {
+  var positive = math.ExactSum.new(), negative = math.ExactSum.new()
+  for ion in ions {
+    charge = F64(ion.charge)
+    if charge > 0.0 {
+      positive.add_product(charge, ion.mol_per_l)
+    } else {
+      negative.add_product(-charge, ion.mol_per_l)
+    }
+  }
+
+  Charges { positive: positive.value(), negative: negative.value() }
+}
+
+// The water before treatment, and the charges that its analysis accounted for.
+pub data RawWater { water: Water, analyzed: Charges }
+
+// Takes the measured pH as right, and adds an inert ion to make up for any imbalance.
+pub fn RawWater.new(equilibria: Equilibria, analysis: Analysis) -> RawWater {
+  totals = Totals {
+    calcium: analysis.calcium_mol_per_l,
+    carbonate: analysis.total_carbonate_mol_per_l,
+    other_ions: charges_of(analysis.other_ions),
+    inert_ion: 0.0,
+    acid_anion: 0.0,
+  }
+
+  var water = Water(equilibria, totals, antilog(-analysis.ph))
+  analyzed = water.charges()
+  if not analyzed.gross().is_finite() { fail BeyondPrecision {} }
+  water.totals.inert_ion = -analyzed.net()
+  RawWater { water, analyzed }
+}
