@@ -79,3 +79,32 @@ pub fn RawWater.new(equilibria: Equilibria, analysis: Analysis) -> RawWater {
   water.totals.inert_ion = -analyzed.net()
   RawWater { water, analyzed }
 }
+
+// A dose per liter: lime in moles of Ca(OH)2, and strong acid in equivalents.
+pub data Doses { lime: F64, acid: F64 }
+
+// Solves forward: adds the doses, and finds the pH at which the charges balance.
+pub fn Water.dosed(self, equilibria: Equilibria, doses: Doses) -> Water {
+  // The hydroxide of lime and the hydrogen of acid aren't totals. They follow from the balance.
+  totals = Totals {
+    ..@totals,
+    calcium: @totals.calcium + doses.lime,
+    acid_anion: @totals.acid_anion + doses.acid,
+  }
+
+  Water(equilibria, totals, balancing_activity(equilibria, totals))
+}
+
+// Net charge rises with the activity of hydrogen ions, so it crosses zero once. Positive floats are
+// in the same order as their bits, so bisecting the bits needs no guess or tolerance, and ends on
+// neighboring floats within 63 steps.
+fn balancing_activity(equilibria: Equilibria, totals: Totals) -> F64 {
+  var low = F64.smallest_normal().bits(), high = F64.max_value().bits()
+  while high - low > 1 {
+    middle = low + (high - low) / 2
+    net = Water(equilibria, totals, F64.from_bits(middle)).charges().net()
+    if net < 0.0 { low = middle } else { high = middle }
+  }
+
+  F64.from_bits(high)
+}

@@ -1,4 +1,5 @@
-import ./samples { Sample, coefficients, constants, is_close, soft_water }
+import ./equilibrium { Coefficients }
+import ./samples { Sample, Step, coefficients, constants, is_close, magnitude, soft_water }
 
 fn equilibria() -> Equilibria { Equilibria(constants, coefficients) }
 
@@ -23,4 +24,41 @@ test "the inert ion balances any analysis, at its measured pH" (sample: Sample) 
 test "a charge that overflows is reported" {
   analysis = Analysis { ..soft_water, calcium_mol_per_l: 1e308 }
   expect RawWater(equilibria(), analysis) fails BeyondPrecision {}
+}
+
+test "with no doses, solving forward gives back the measured pH" (sample: Sample) {
+  water = RawWater(equilibria(), sample.analysis()).water
+  expect water.dosed(equilibria(), Doses { lime: 0.0, acid: 0.0 }).ph.is_near(water.ph, 1e-8)
+}
+
+test "pure water takes the textbook pH of a strong acid or base" {
+  ideal = Equilibria(constants, Coefficients {
+    hydrogen: 1.0,
+    hydroxide: 1.0,
+    carbonic_acid: 1.0,
+    bicarbonate: 1.0,
+    carbonate: 1.0,
+    calcium: 1.0,
+  })
+
+  pure = RawWater(ideal, Analysis {
+    ph: 7.0,
+    calcium_mol_per_l: 0.0,
+    total_carbonate_mol_per_l: 0.0,
+    other_ions: [],
+  }).water
+
+  expect pure.dosed(ideal, Doses { lime: 0.0, acid: 1e-2 }).ph.is_near(2.0, 1e-9)
+  expect pure.dosed(ideal, Doses { lime: 5e-3, acid: 0.0 }).ph.is_near(12.0, 1e-9)
+  expect pure.dosed(ideal, Doses { lime: 5e-3, acid: 1e-2 }).ph.is_near(7.0, 1e-9)
+  expect pure.dosed(ideal, Doses { lime: 0.0, acid: 1e-8 }).ph.is_near(6.9783, 1e-4)
+}
+
+test "lime raises the pH, acid lowers it, and the charges balance" (sample: Sample, step: Step) {
+  water = RawWater(equilibria(), sample.analysis()).water
+  dose = magnitude(-8.0, 0.0, step)
+  limed = water.dosed(equilibria(), Doses { lime: dose, acid: 0.0 })
+  acidified = water.dosed(equilibria(), Doses { lime: 0.0, acid: dose })
+  expect acidified.ph < water.ph < limed.ph
+  expect limed.charges().net().abs() <= 1e-14 and acidified.charges().net().abs() <= 1e-14
 }
