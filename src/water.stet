@@ -14,9 +14,17 @@ pub data Totals {
   calcium: F64,
   carbonate: F64,
   other_ions: Charges,
-  inert_ion: F64,  // The signed charge that makes up for the analysis's imbalance.
+  // The net charge of the other ions and the inert ion together. It's stored in place of the inert
+  // ion's own charge, so that the rounding of a brine's large amounts can't move the pH.
+  background_charge: F64,
   acid_anion: F64,
 }
+
+// The signed charge that makes up for the analysis's imbalance.
+pub fn Totals.inert_ion(self) -> F64 { @background_charge - @other_ions.net() }
+
+// The net charge that doesn't depend on pH. In balanced water, it equals the alkalinity.
+fn Totals.fixed_charge(self) -> F64 { 2.0 * @calcium + @background_charge - @acid_anion }
 
 pub data Water { totals: Totals, ph: F64, saturation_index: F64, species: Species }
 
@@ -35,13 +43,13 @@ pub fn Water.charges(self) -> Charges {
     positive: @species.hydrogen
       + 2.0 * @totals.calcium
       + @totals.other_ions.positive
-      + max(@totals.inert_ion, 0.0),
+      + max(@totals.inert_ion(), 0.0),
     negative: @species.hydroxide
       + @species.bicarbonate
       + 2.0 * @species.carbonate
       + @totals.other_ions.negative
       + @totals.acid_anion
-      + max(-@totals.inert_ion, 0.0),
+      + max(-@totals.inert_ion(), 0.0),
   }
 }
 
@@ -65,18 +73,19 @@ pub data RawWater { water: Water, analyzed: Charges }
 
 // Takes the measured pH as right, and adds an inert ion to make up for any imbalance.
 pub fn RawWater.new(equilibria: Equilibria, analysis: Analysis) -> RawWater {
+  other_ions = charges_of(analysis.other_ions)
   totals = Totals {
     calcium: analysis.calcium_mol_per_l,
     carbonate: analysis.total_carbonate_mol_per_l,
-    other_ions: charges_of(analysis.other_ions),
-    inert_ion: 0.0,
+    other_ions,
+    background_charge: other_ions.net(),
     acid_anion: 0.0,
   }
 
   var water = Water(equilibria, totals, antilog(-analysis.ph))
   analyzed = water.charges()
   if not analyzed.gross().is_finite() { fail BeyondPrecision {} }
-  water.totals.inert_ion = -analyzed.net()
+  water.totals.background_charge = water.species.alkalinity() - 2.0 * totals.calcium
   RawWater { water, analyzed }
 }
 
@@ -95,6 +104,10 @@ pub fn Water.dosed(self, equilibria: Equilibria, doses: Doses) -> Water {
   Water(equilibria, totals, balancing_activity(equilibria, totals))
 }
 
+fn net_charge_at(equilibria: Equilibria, totals: Totals, hydrogen_activity: F64) -> F64 {
+  totals.fixed_charge() - equilibria.species(totals.carbonate, hydrogen_activity).alkalinity()
+}
+
 // Net charge rises with the activity of hydrogen ions, so it crosses zero once. Positive floats are
 // in the same order as their bits, so bisecting the bits needs no guess or tolerance, and ends on
 // neighboring floats within 63 steps.
@@ -102,8 +115,11 @@ fn balancing_activity(equilibria: Equilibria, totals: Totals) -> F64 {
   var low = F64.smallest_normal().bits(), high = F64.max_value().bits()
   while high - low > 1 {
     middle = low + (high - low) / 2
-    net = Water(equilibria, totals, F64.from_bits(middle)).charges().net()
-    if net < 0.0 { low = middle } else { high = middle }
+    if net_charge_at(equilibria, totals, F64.from_bits(middle)) < 0.0 {
+      low = middle
+    } else {
+      high = middle
+    }
   }
 
   F64.from_bits(high)

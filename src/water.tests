@@ -7,12 +7,12 @@ test "an analysis with too much positive charge gets an inert anion" {
   raw = RawWater(equilibria(), soft_water)
   expect is_close(raw.analyzed.positive, 0.0017000678448757505)
   expect is_close(raw.analyzed.negative, 0.001664496432031835)
-  expect raw.water.totals.inert_ion.is_near(0.001664496432031835 - 0.0017000678448757505, 1e-17)
+  expect raw.water.totals.inert_ion().is_near(0.001664496432031835 - 0.0017000678448757505, 1e-17)
 }
 
 test "an analysis with too much negative charge gets an inert cation" {
   raw = RawWater(equilibria(), Analysis { ..soft_water, other_ions: [] })
-  expect raw.analyzed.net() < 0.0 and raw.water.totals.inert_ion == -raw.analyzed.net()
+  expect raw.analyzed.net() < 0.0 and is_close(raw.water.totals.inert_ion(), -raw.analyzed.net())
 }
 
 test "the inert ion balances any analysis, at its measured pH" (sample: Sample) {
@@ -61,4 +61,10 @@ test "lime raises the pH, acid lowers it, and the charges balance" (sample: Samp
   acidified = water.dosed(equilibria(), Doses { lime: 0.0, acid: dose })
   expect acidified.ph < water.ph < limed.ph
   expect limed.charges().net().abs() <= 1e-14 and acidified.charges().net().abs() <= 1e-14
+}
+
+test "a brine's other ions don't blur the pH that's solved for" {
+  analysis = Sample { ph: 500, calcium: 0, carbonate: 0, sodium: 1000, sulfate: 1000 }.analysis()
+  water = RawWater(equilibria(), analysis).water
+  expect water.dosed(equilibria(), Doses { lime: 0.0, acid: 0.0 }).ph.is_near(7.0, 1e-14)
 }
