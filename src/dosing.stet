@@ -1,0 +1,63 @@
+// Finds the doses that reach the targets, or the reason why none can.
+//
+// No search is needed. Total carbonate is fixed, so the target pH sets every carbonate species. The
+// target saturation index then sets the calcium, which only lime supplies, and the balance of
+// charge sets the acid. That's the only solution, so if it has a negative dose, no doses will do.
+import ./equilibrium { BeyondPrecision, Equilibria, Finite, Species, antilog }
+import ./water { Doses, Water }
+
+pub const charge_tolerance = 1e-10  // This is in eq/L, and comes from the spec.
+pub const target_tolerance = 1e-6   // This is for both pH and the saturation index.
+
+// A dose is a difference of larger amounts. Below this fraction of them, it's only rounding.
+const rounding_fraction = 1e-13
+
+pub data Target { ph: Finite, saturation_index: Finite }
+
+// Doses, and the water that comes of solving forward from them.
+pub data Plan { doses: Doses, treated: Water }
+
+pub type Outcome =
+  | reached(Plan)
+  | negative_dose(needed: Doses)  // Each chemical whose dose is below 0 is an obstacle.
+  | no_carbonate                  // Neither chemical adds any.
+
+// Without this, a target that takes exactly no dose would be refused whenever it rounded down.
+fn without_rounding(dose: F64, scale: F64) -> F64 {
+  if dose.abs() <= rounding_fraction * scale { 0.0 } else { dose }
+}
+
+// The sum of the terms of the alkalinity, without their signs.
+fn gross_charge(species: Species) -> F64 {
+  species.bicarbonate + 2.0 * species.carbonate + species.hydroxide + species.hydrogen
+}
+
+// Returns the one solution, in which either dose may be negative.
+fn needed_doses(equilibria: Equilibria, raw: Water, target: Target) -> Doses {
+  species = equilibria.species(raw.totals.carbonate, antilog(-target.ph))
+  calcium = equilibria.calcium_for(target.saturation_index, species.carbonate)
+  lime = without_rounding(calcium - raw.totals.calcium, calcium)
+
+  // Each mole of lime adds two equivalents of alkalinity, and the acid takes away any excess.
+  excess = 2.0 * lime - (species.alkalinity() - raw.species.alkalinity())
+  scale = 2.0 * calcium + gross_charge(species) + gross_charge(raw.species)
+  if not (excess.is_finite() and scale.is_finite()) { fail BeyondPrecision {} }
+  Doses { lime, acid: without_rounding(excess, scale) }
+}
+
+fn meets(treated: Water, target: Target) -> Bool {
+  treated.ph.is_near(target.ph, target_tolerance)
+    and treated.saturation_index.is_near(target.saturation_index, target_tolerance)
+    and treated.charges().net().abs() <= charge_tolerance
+}
+
+pub fn solve(equilibria: Equilibria, raw: Water, target: Target) -> Outcome {
+  if raw.totals.carbonate == 0.0 { return :no_carbonate }
+  doses = needed_doses(equilibria, raw, target)
+  if doses.lime < 0.0 or doses.acid < 0.0 { return :negative_dose(needed: doses) }
+
+  // The forward solution knows nothing of the targets, so it's a real check of the doses.
+  treated = raw.dosed(equilibria, doses)
+  if not meets(treated, target) { fail BeyondPrecision {} }
+  :reached(Plan { doses, treated })
+}

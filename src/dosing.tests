@@ -1,0 +1,103 @@
+import ./analysis { Analysis }
+import ./samples { Sample, Step, between, coefficients, constants, magnitude, soft_water }
+import ./water { RawWater }
+
+fn equilibria() -> Equilibria { Equilibria(constants, coefficients) }
+fn water_of(analysis: Analysis) -> Water { RawWater(equilibria(), analysis).water }
+
+fn outcome_for(analysis: Analysis, ph: F64, saturation_index: F64) -> Outcome {
+  solve(equilibria(), water_of(analysis), Target { ph, saturation_index })
+}
+
+// A quarter of the generated doses are exactly 0, which is the edge of what can be reached.
+fn dose_at(step: Step) -> F64 {
+  if step % 4 == 0 { 0.0 } else { magnitude(-8.0, -1.0, step) }
+}
+
+test "whatever some doses reach is never refused, and gives those doses back" (
+  sample: Sample,
+  lime: Step,
+  acid: Step,
+) {
+  doses = Doses { lime: dose_at(lime), acid: dose_at(acid) }
+  goal = water_of(sample.analysis()).dosed(equilibria(), doses)
+  :reached(plan) =
+    outcome_for(sample.analysis(), goal.ph, goal.saturation_index) else panic("it was refused")
+  expect plan.doses.lime.is_near(doses.lime, 1e-13) and plan.doses.acid.is_near(doses.acid, 1e-13)
+  expect plan.treated.ph.is_near(goal.ph, 1e-8)
+  expect plan.treated.saturation_index.is_near(goal.saturation_index, 1e-8)
+}
+
+test "salty water isn't refused the pH that solving forward gives it" {
+  analysis = Sample { ph: 229, calcium: 0, carbonate: 0, sodium: 0, sulfate: 750 }.analysis()
+  goal = water_of(analysis).dosed(equilibria(), Doses { lime: 0.0, acid: 0.0 })
+  expect outcome_for(analysis, goal.ph, goal.saturation_index) is :reached(_)
+}
+
+test "water that's already on target needs no doses" (sample: Sample) {
+  analysis = sample.analysis()
+  :reached(plan) = outcome_for(analysis, analysis.ph, water_of(analysis).saturation_index)
+    else panic("it was refused")
+  expect plan.doses == Doses { lime: 0.0, acid: 0.0 }
+}
+
+test "an imbalance never changes the doses" (sample: Sample, ph: Step) {
+  target_ph = between(8.0, 9.0, ph)
+  analysis = Analysis { ..soft_water, other_ions: sample.analysis().other_ions }
+  :reached(plan) = outcome_for(analysis, target_ph, 1.0) else panic("it was refused")
+  :reached(usual) = outcome_for(soft_water, target_ph, 1.0) else panic("it was refused")
+  expect plan.doses == usual.doses
+}
+
+test "lime is the obstacle for water with too much calcium" {
+  hard_water = Analysis { ..soft_water, ph: 8.3, calcium_mol_per_l: 1e-3 }
+  :negative_dose(needed) = outcome_for(hard_water, 7.0, -1.05) else panic("no dose was negative")
+  expect needed.lime < 0.0 and needed.acid > 0.0
+}
+
+test "acid is the obstacle when the lime that's allowed can't raise the pH enough" {
+  :negative_dose(needed) = outcome_for(soft_water, 8.3, 0.0) else panic("no dose was negative")
+  expect needed.lime > 0.0 and needed.acid < 0.0
+}
+
+test "both are obstacles for a higher pH with less calcium" {
+  :negative_dose(needed) = outcome_for(soft_water, 9.0, -1.0) else panic("no dose was negative")
+  expect needed.lime < 0.0 and needed.acid < 0.0
+}
+
+test "a target just out of reach is refused, and isn't rounded into reach" {
+  index = water_of(soft_water).saturation_index
+  expect outcome_for(soft_water, soft_water.ph, index - 1e-10) is :negative_dose(_)
+  expect outcome_for(soft_water, soft_water.ph + 1e-10, index) is :negative_dose(_)
+}
+
+test "water with no carbonate has no saturation index to reach" {
+  analysis = Analysis { ..soft_water, total_carbonate_mol_per_l: 0.0 }
+  expect outcome_for(analysis, 8.0, 0.0) is :no_carbonate
+}
+
+test "water with no calcium can be dosed" {
+  expect outcome_for(Analysis { ..soft_water, calcium_mol_per_l: 0.0 }, 8.0, 0.0) is :reached(_)
+}
+
+test "the check rejects water that misses a target or is out of balance" {
+  water = water_of(soft_water)
+  target = Target { ph: water.ph, saturation_index: water.saturation_index }
+  expect meets(water, target)
+
+  sign = each(-1.0, 1.0)
+  expect not meets(Water { ..water, ph: water.ph + sign * 2e-6 }, target)
+  expect not meets(water, Target {
+    ..target,
+    saturation_index: water.saturation_index + sign * 2e-6,
+  })
+
+  var unbalanced = copy water
+  unbalanced.totals.background_charge += sign * 2e-10
+  expect not meets(unbalanced, target)
+}
+
+test "targets that floats can't solve for aren't blamed on a chemical" {
+  (ph, index) = each((8.0, 400.0), (8.0, 30.0), (400.0, 0.0), (-200.0, 0.0))
+  expect outcome_for(soft_water, ph, index) fails BeyondPrecision {}
+}
