@@ -1,0 +1,35 @@
+const example: [u8] = embed "../examples/soft-water.json"
+
+test "the example is read" {
+  problem = parse(example)
+  expect problem.target == Target { ph: 8.3, saturation_index: 0.2 }
+  expect problem.analysis.other_ions[3].charge == -2
+}
+
+test "a value outside its range is rejected by name" {
+  (good, bad, path) = each(
+    ("0.0004", "-0.0004", "analysis.calcium_mol_per_l"),
+    ("0.0012", "1e999", "analysis.total_carbonate_mol_per_l"),
+    ("0.0005", "-1", "analysis.other_ions[0].mol_per_l"),
+    (`"charge": 2`, `"charge": 2.5`, "analysis.other_ions[1].charge"),
+    ("8.3", `"NaN"`, "target.ph"),
+    ("8.48", `"Infinity"`, "constants.pksp"),
+    ("0.79", "0", "activity_coefficients.carbonate"),
+  )
+
+  _ = parse(example.replace(good, bad)) catch e {
+    expect e.path == path
+    return
+  }
+
+  panic("it was accepted")
+}
+
+test "a missing, unknown or repeated field is rejected" {
+  replacement = each("", `"pkw": 14.0, "pk3": 1, `, `"pkw": 14.0, "pkw": 13.0, `)
+  expect parse(example.replace(`"pkw": 14.0, `, replacement)) fails json.Error { .. }
+}
+
+test "a truncated file is rejected" {
+  expect parse(example[..each(0..example.trim_end().size)]) fails json.Error { .. }
+}
