@@ -1,6 +1,7 @@
 import cli
 import io
 import json
+import ./dosing
 import ./equilibrium { BeyondPrecision, Equilibria }
 import ./problem
 import ./report
@@ -13,7 +14,8 @@ data Options {
 
 Options is cli.Cli { file as "FILE" }
 
-const exit_ok: u8 = 0
+const exit_reached: u8 = 0
+const exit_refused: u8 = 1
 const exit_bad_input: u8 = 2
 const exit_beyond_precision: u8 = 3
 const exit_output_lost: u8 = 4
@@ -29,7 +31,10 @@ fn run(options: Options) -> u8 {
   equilibria = Equilibria(given.constants, given.activity_coefficients)
   raw = RawWater(equilibria, given.analysis)
   print(report.analysis(raw))
-  exit_ok
+
+  outcome = dosing.solve(equilibria, raw.water, given.target)
+  print("\n{report.outcome(outcome)}")
+  if outcome is :reached(_) { exit_reached } else { exit_refused }
 }
 
 fn main() -> u8 {

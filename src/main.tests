@@ -2,6 +2,7 @@
 import server/scenarios { CommandResult, run_command, start_command }
 
 const example_bytes: [u8] = embed "../examples/soft-water.json"
+const example_report: [u8] = embed "../examples/soft-water.txt"
 
 fn example() -> Text { example_bytes.utf8_lossy() }
 
@@ -25,8 +26,59 @@ const analysis_section = """
 
 test "the example is reported, from a file or from standard input" with scenarios {
   with_tool(() => {
-    expect run_command("water.json") == CommandResult { stdout: analysis_section }
+    expect run_command("water.json") == CommandResult { stdout: example_report.utf8_lossy() }
     expect run_command("-", input: example()) == run_command("water.json")
+  })
+}
+
+fn run_for_target(ph: F64, index: F64) -> CommandResult {
+  run_with(`8.3, "saturation_index": 0.2`, "{ph}, \"saturation_index\": {index}")
+}
+
+fn refused_with(reasons: Str) -> CommandResult {
+  stdout = "{analysis_section}\nNo doses can reach these targets.\n{reasons}\n"
+  CommandResult { exit_code: 1, stdout }
+}
+
+test "a refusal names lime alone" with scenarios {
+  with_tool(() => {
+    expect run_for_target(7.0, -1.4) == refused_with(
+      [
+        "  Lime is an obstacle: it would take -2.1780652290916971e-05 mol/L (-1.614 mg/L as Ca(OH)2).",
+        "    The water already has more calcium than the targets allow.",
+      ].join("\n")
+    )
+  })
+}
+
+test "a refusal names acid alone" with scenarios {
+  with_tool(() => {
+    expect run_for_target(8.3, 0.0) == refused_with(
+      [
+        "  Acid is an obstacle: it would take -1.3888137225875538e-04 eq/L (-5.064 mg/L as HCl).",
+        "    The lime that the targets allow leaves the pH too low, and acid only lowers it.",
+      ].join("\n")
+    )
+  })
+}
+
+test "a refusal names both chemicals" with scenarios {
+  with_tool(() => {
+    expect run_for_target(9.0, -1.0) == refused_with(
+      [
+        "  Lime is an obstacle: it would take -3.9170172876874673e-04 mol/L (-29.022 mg/L as Ca(OH)2).",
+        "    The water already has more calcium than the targets allow.",
+        "  Acid is an obstacle: it would take -9.9430454391412695e-04 eq/L (-36.253 mg/L as HCl).",
+        "    Taking that lime out would leave the pH too low, and acid only lowers it.",
+      ].join("\n")
+    )
+  })
+}
+
+test "a refusal names missing carbonate" with scenarios {
+  with_tool(() => {
+    run = run_with("0.0012", "0")
+    expect run.exit_code == 1 and run.stdout.contains("\n  Carbonate is the obstacle: ")
   })
 }
 
@@ -62,6 +114,13 @@ const beyond_precision =
 test "a constant that's too extreme exits with 3" with scenarios {
   with_tool(() => {
     expect run_with("6.35", "635") == CommandResult { exit_code: 3, stderr: beyond_precision }
+  })
+}
+
+test "a target that's too extreme exits with 3, and gives no doses" with scenarios {
+  with_tool(() => {
+    expect run_for_target(8.0, 30.0)
+      == CommandResult { exit_code: 3, stdout: analysis_section, stderr: beyond_precision }
   })
 }
 

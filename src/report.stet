@@ -1,6 +1,11 @@
 // Puts the results into words for the chemist.
 import printf
-import ./water { RawWater }
+import unicode
+import ./dosing { Outcome, Plan }
+import ./water { Doses, RawWater, Water }
+
+const lime_mg_per_mol = 74_093.0  // Ca(OH)2
+const acid_mg_per_eq = 36_461.0   // HCl
 
 fn scientific(x: F64, places: Size) -> Text { printf.format_double(x, 'e', places) }
 
@@ -29,4 +34,84 @@ pub fn analysis(raw: RawWater) -> Text {
       Charge imbalance  {scientific(imbalance, 6)} eq/L ({percent.to_fixed(2)}%), {carried}
 
     """
+}
+
+// Doses have every digit, so that solving forward from the printed ones gives the same water.
+fn lime_text(lime: F64) -> Text {
+  "{scientific(lime, 16)} mol/L ({(lime * lime_mg_per_mol).to_fixed(3)} mg/L as Ca(OH)2)"
+}
+
+fn acid_text(acid: F64) -> Text {
+  "{scientific(acid, 16)} eq/L ({(acid * acid_mg_per_eq).to_fixed(3)} mg/L as HCl)"
+}
+
+// These have enough digits for the chemist to check the balance of charge by hand.
+fn composition(water: Water) -> Text {
+  charges = water.charges()
+  amounts = [
+    ("Ca++", water.totals.calcium, "mol/L"),
+    ("H2CO3 and CO2", water.species.carbonic_acid, "mol/L"),
+    ("HCO3-", water.species.bicarbonate, "mol/L"),
+    ("CO3--", water.species.carbonate, "mol/L"),
+    ("H+", water.species.hydrogen, "mol/L"),
+    ("OH-", water.species.hydroxide, "mol/L"),
+    ("Other cations", water.totals.other_ions.positive, "eq/L"),
+    ("Other anions", water.totals.other_ions.negative, "eq/L"),
+    ("Acid's anion", water.totals.acid_anion, "eq/L"),
+    ("Inert ion's charge", water.totals.inert_ion(), "eq/L"),
+    ("Positive charge", charges.positive, "eq/L"),
+    ("Negative charge", charges.negative, "eq/L"),
+    ("Net charge", charges.net(), "eq/L"),
+  ]
+
+  rows = amounts.map(((name, amount, unit)) => {
+    row: List<Text> = ["  {name}", scientific(amount, 12), unit]
+    row
+  })
+
+  unicode.format_table(rows, [:left, :right])
+}
+
+fn plan_text(plan: Plan) -> Text {
+  """
+    Doses
+      Lime  {lime_text(plan.doses.lime)}
+      Acid  {acid_text(plan.doses.acid)}
+
+    Treated water, solved forward from the doses
+      pH                {fixed(plan.treated.ph)}
+      Saturation index  {index_text(plan.treated.saturation_index)}
+
+    {composition(plan.treated)}
+    """
+}
+
+const refusal = "No doses can reach these targets.\n"
+
+fn negative_dose_text(needed: Doses) -> Text {
+  var text = "{refusal}"
+  if needed.lime < 0.0 {
+    text += "  Lime is an obstacle: it would take {lime_text(needed.lime)}.\n"
+    text += "    The water already has more calcium than the targets allow.\n"
+  }
+
+  if needed.acid < 0.0 {
+    text += "  Acid is an obstacle: it would take {acid_text(needed.acid)}.\n"
+    text += if needed.lime < 0.0 {
+      "    Taking that lime out would leave the pH too low, and acid only lowers it.\n"
+    } else {
+      "    The lime that the targets allow leaves the pH too low, and acid only lowers it.\n"
+    }
+  }
+
+  text
+}
+
+pub fn outcome(solved: Outcome) -> Text {
+  match solved {
+    :reached(plan) => plan_text(plan)
+    :negative_dose(needed) => negative_dose_text(needed)
+    :no_carbonate =>
+      "{refusal}  Carbonate is the obstacle: the water has none, and neither chemical adds any.\n"
+  }
 }

@@ -1,6 +1,6 @@
 #!/bin/sh
 # Tests the output and exit codes of the built program, $PROGRAM. It runs in an empty folder.
-set -eu
+set -e
 
 # Runs a command, saves what it prints in the files out and err, and checks its exit code.
 expect_exit() {
@@ -20,7 +20,11 @@ expect_text() {
 
 example=$(dirname "$0")/../examples/soft-water.json
 expect_exit 0 "$PROGRAM" "$example"
-expect_text out 'carried as an inert anion'
+diff "${example%.json}.txt" out
+
+sed 's/"saturation_index": 0.2/"saturation_index": 0/' "$example" > unreachable.json
+expect_exit 1 "$PROGRAM" - < unreachable.json
+expect_text out 'Acid is an obstacle'
 
 expect_exit 2 "$PROGRAM" missing
 expect_text err 'no such file or folder'
