@@ -3,7 +3,7 @@
 // No search is needed. Total carbonate is fixed, so the target pH sets every carbonate species. The
 // target saturation index then sets the calcium, which only lime supplies, and the balance of
 // charge sets the acid. That's the only solution, so if it has a negative dose, no doses will do.
-import ./equilibrium { BeyondPrecision, Equilibria, Finite, Species, antilog }
+import ./equilibrium { BeyondPrecision, Equilibria, Finite, antilog }
 import ./water { Doses, Water }
 
 pub const charge_tolerance = 1e-10  // This is in eq/L, and comes from the spec.
@@ -27,11 +27,6 @@ fn without_rounding(dose: F64, scale: F64) -> F64 {
   if dose.abs() <= rounding_fraction * scale { 0.0 } else { dose }
 }
 
-// The sum of the terms of the alkalinity, without their signs.
-fn gross_charge(species: Species) -> F64 {
-  species.bicarbonate + 2.0 * species.carbonate + species.hydroxide + species.hydrogen
-}
-
 // Returns the one solution, in which either dose may be negative.
 fn needed_doses(equilibria: Equilibria, raw: Water, target: Target) -> Doses {
   species = equilibria.species(raw.totals.carbonate, antilog(-target.ph))
@@ -40,15 +35,18 @@ fn needed_doses(equilibria: Equilibria, raw: Water, target: Target) -> Doses {
 
   // Each mole of lime adds two equivalents of alkalinity, and the acid takes away any excess.
   excess = 2.0 * lime - (species.alkalinity() - raw.species.alkalinity())
-  scale = 2.0 * calcium + gross_charge(species) + gross_charge(raw.species)
+  scale = 2.0 * calcium + species.gross_charge() + raw.species.gross_charge()
   if not (excess.is_finite() and scale.is_finite()) { fail BeyondPrecision {} }
   Doses { lime, acid: without_rounding(excess, scale) }
 }
 
-fn meets(treated: Water, target: Target) -> Bool {
-  treated.ph.is_near(target.ph, target_tolerance)
-    and treated.saturation_index.is_near(target.saturation_index, target_tolerance)
-    and treated.charges().net().abs() <= charge_tolerance
+// Half of the targets' tolerance is for the result, and half for the doubt in it. The saturation
+// index moves at most twice as far as the pH.
+fn meets(equilibria: Equilibria, treated: Water, target: Target) -> Bool {
+  treated.ph.is_near(target.ph, target_tolerance / 2.0)
+    and treated.saturation_index.is_near(target.saturation_index, target_tolerance / 2.0)
+    and treated.has_sure_ph(equilibria, target_tolerance / 4.0)
+    and treated.charges().surely_balance(charge_tolerance)
 }
 
 pub fn solve(equilibria: Equilibria, raw: Water, target: Target) -> Outcome {
@@ -58,6 +56,6 @@ pub fn solve(equilibria: Equilibria, raw: Water, target: Target) -> Outcome {
 
   // The forward solution knows nothing of the targets, so it's a real check of the doses.
   treated = raw.dosed(equilibria, doses)
-  if not meets(treated, target) { fail BeyondPrecision {} }
+  if not meets(equilibria, treated, target) { fail BeyondPrecision {} }
   :reached(Plan { doses, treated })
 }

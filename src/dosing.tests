@@ -83,21 +83,31 @@ test "water with no calcium can be dosed" {
 test "the check rejects water that misses a target or is out of balance" {
   water = water_of(soft_water)
   target = Target { ph: water.ph, saturation_index: water.saturation_index }
-  expect meets(water, target)
+  expect meets(equilibria(), water, target)
 
   sign = each(-1.0, 1.0)
-  expect not meets(Water { ..water, ph: water.ph + sign * 2e-6 }, target)
-  expect not meets(water, Target {
+  expect not meets(equilibria(), Water { ..water, ph: water.ph + sign * 2e-6 }, target)
+  expect not meets(equilibria(), water, Target {
     ..target,
     saturation_index: water.saturation_index + sign * 2e-6,
   })
 
   var unbalanced = copy water
   unbalanced.totals.background_charge += sign * 2e-10
-  expect not meets(unbalanced, target)
+  expect not meets(equilibria(), unbalanced, target)
 }
 
 test "targets that floats can't solve for aren't blamed on a chemical" {
   (ph, index) = each((8.0, 400.0), (8.0, 30.0), (400.0, 0.0), (-200.0, 0.0))
   expect outcome_for(soft_water, ph, index) fails BeyondPrecision {}
+}
+
+test "a balance that only comes of rounding isn't accepted" {
+  analysis = Analysis { ..soft_water, total_carbonate_mol_per_l: 2.6e-13 }
+  expect outcome_for(analysis, 14.15, each(2.0, 3.0, 4.0, 5.27)) fails BeyondPrecision {}
+}
+
+test "a pH that's lost in the rounding of huge doses isn't accepted" {
+  analysis = Analysis { ..soft_water, total_carbonate_mol_per_l: 1e-8 }
+  expect outcome_for(analysis, 7.0, 0.0) fails BeyondPrecision {}
 }

@@ -77,6 +77,11 @@ pub fn Equilibria.species(self, total_carbonate: F64, hydrogen_activity: F64) ->
 // The net negative charge of these species, in eq/L. Lime raises it, and acid lowers it.
 pub fn Species.alkalinity(self) -> F64 { @bicarbonate + 2.0 * @carbonate + @hydroxide - @hydrogen }
 
+// The same terms without their signs, which is the scale of the alkalinity's rounding.
+pub fn Species.gross_charge(self) -> F64 {
+  @bicarbonate + 2.0 * @carbonate + @hydroxide + @hydrogen
+}
+
 // This is minus infinity for water with no calcium or no carbonate.
 pub fn Equilibria.saturation_index(self, calcium: F64, carbonate: F64) -> F64 {
   calcium.log10() + carbonate.log10() - @log_ksp

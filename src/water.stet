@@ -3,11 +3,19 @@ import math
 import ./analysis { Analysis, Ion }
 import ./equilibrium { BeyondPrecision, Equilibria, Species, antilog }
 
+// How far rounding may have moved a net charge, as a fraction of the charges that were summed.
+const charge_rounding = 1e-14
+
 // Amounts of positive and negative charge. Neither is below 0.
 pub data Charges { positive: F64, negative: F64 }
 
 pub fn Charges.net(self) -> F64 { @positive - @negative }
 pub fn Charges.gross(self) -> F64 { @positive + @negative }
+
+// Huge charges can round to the same float while they differ by more than the tolerance.
+pub fn Charges.surely_balance(self, tolerance: F64) -> Bool {
+  @net().abs() + charge_rounding * @gross() <= tolerance
+}
 
 // The amounts that stay the same whatever the pH, since no gas escapes and no solid forms.
 pub data Totals {
@@ -123,4 +131,13 @@ fn balancing_activity(equilibria: Equilibria, totals: Totals) -> F64 {
   }
 
   F64.from_bits(high)
+}
+
+// Returns true if the net charge changes sign within `margin` of this water's pH, by more than
+// rounding could account for. That fails when huge doses leave the water with almost no buffer.
+pub fn Water.has_sure_ph(self, equilibria: Equilibria, margin: F64) -> Bool {
+  fixed = 2.0 * @totals.calcium + @totals.background_charge.abs() + @totals.acid_anion
+  doubt = charge_rounding * (fixed + @species.gross_charge())
+  net_charge_at(equilibria, @totals, antilog(margin - @ph)) > doubt
+    and net_charge_at(equilibria, @totals, antilog(-margin - @ph)) < -doubt
 }

@@ -143,6 +143,17 @@ def plant_water():
     return problem
 
 
+def extreme_water():
+    problem = plant_water()
+    problem["analysis"].update(
+        ph=random.uniform(-1, 15),
+        calcium_mol_per_l=magnitude(-12, 6),
+        total_carbonate_mol_per_l=magnitude(-14, 3),
+    )
+    problem["target"] = {"ph": random.uniform(-1, 15), "saturation_index": random.uniform(-8, 8)}
+    return problem
+
+
 def main():
     random.seed(1)
     count = int(sys.argv[1]) if len(sys.argv) > 1 else 300
@@ -152,6 +163,10 @@ def main():
     # Water that a plant could see always gets an answer, and every kind of answer comes up.
     answers = {check(plant_water()) for _ in range(count)}
     assert answers == {"reached", "Lime", "Acid", "Lime and Acid"}, answers
+
+    # Absurd water may be beyond the program's precision, but never gets a wrong answer.
+    answers = {check(extreme_water()) for _ in range(count)}
+    assert {"reached", "beyond precision"} <= answers, answers
 
 
 main()
