@@ -50,6 +50,25 @@ fn meets(equilibria: Equilibria, treated: Water, target: Target) -> Bool {
 }
 
 pub fn solve(equilibria: Equilibria, raw: Water, target: Target) -> Outcome {
+  claim terminates
+
+  // Nobody is told to add a negative dose.
+  claim if succeeds and result is :reached(plan) {
+    plan.doses.lime >= 0.0 and plan.doses.acid >= 0.0
+  }
+
+  // The treated water is what the doses give, and it's on target and in balance.
+  claim if succeeds and result is :reached(plan) {
+    identical(plan.treated, raw.dosed(equilibria, plan.doses))
+      and (plan.treated.ph - target.ph).abs() <= 1e-6
+      and (plan.treated.saturation_index - target.saturation_index).abs() <= 1e-6
+      and plan.treated.charges().net().abs() <= 1e-10
+  }
+
+  // A refusal always has an obstacle to name.
+  claim if succeeds and result is :negative_dose(needed) { needed.lime < 0.0 or needed.acid < 0.0 }
+  claim (succeeds and result is :no_carbonate) == (raw.totals.carbonate == 0.0)
+
   if raw.totals.carbonate == 0.0 { return :no_carbonate }
   doses = needed_doses(equilibria, raw, target)
   if doses.lime < 0.0 or doses.acid < 0.0 { return :negative_dose(needed: doses) }
@@ -58,4 +77,15 @@ pub fn solve(equilibria: Equilibria, raw: Water, target: Target) -> Outcome {
   treated = raw.dosed(equilibria, doses)
   if not meets(equilibria, treated, target) { fail BeyondPrecision {} }
   :reached(Plan { doses, treated })
+}
+
+// Two waters that differ only in their other ions and their imbalance need the same doses.
+pub proof fn imbalance_never_changes_doses(equilibria: Equilibria, a: Water, b: Water, to: Target) {
+  require identical(a.totals.calcium, b.totals.calcium)
+  require identical(a.totals.carbonate, b.totals.carbonate), identical(a.species, b.species)
+
+  claim identical(
+    needed_doses(equilibria, a, to) catch _ { none },
+    needed_doses(equilibria, b, to) catch _ { none },
+  )
 }

@@ -62,7 +62,28 @@ pub data Species {
   carbonate: F64,
 }
 
+spec fn agree(a: F64, b: F64) -> Bool { (a - b).abs() <= 1e-13 * b }
+
 pub fn Equilibria.species(self, total_carbonate: F64, hydrogen_activity: F64) -> Species {
+  // Real water is far inside these ranges.
+  spec is_in_range = 1e-15 <= hydrogen_activity <= 10.0
+    and 1e-15 <= @k1 <= 1.0
+    and 1e-15 <= @k2 <= 1.0
+    and 1e-15 <= total_carbonate <= 100.0
+
+  // The three forms of carbonate obey the laws of mass action, and add up to the total.
+  claim if is_in_range {
+    agree(hydrogen_activity * result.bicarbonate, @k1 * result.carbonic_acid)
+  }
+
+  claim if is_in_range {
+    agree(hydrogen_activity * result.carbonate, @k2 * result.bicarbonate)
+  }
+
+  tested claim if is_in_range {
+    agree(result.carbonic_acid + result.bicarbonate + result.carbonate, total_carbonate)
+  }
+
   // Each form has its own quotient, so that a ratio that overflows makes it 0 and spoils no other.
   h = hydrogen_activity
   Species {

@@ -1,3 +1,5 @@
+must not panic
+
 import cli
 import io
 import json

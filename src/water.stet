@@ -14,7 +14,9 @@ pub fn Charges.gross(self) -> F64 { @positive + @negative }
 
 // Huge charges can round to the same float while they differ by more than the tolerance.
 pub fn Charges.surely_balance(self, tolerance: F64) -> Bool {
-  @net().abs() + charge_rounding * @gross() <= tolerance
+  claim if result and tolerance <= 1.0 { @net().abs() <= tolerance }
+
+  @net().abs() + charge_rounding * @gross().abs() <= tolerance
 }
 
 // The amounts that stay the same whatever the pH, since no gas escapes and no solid forms.
@@ -81,6 +83,16 @@ pub data RawWater { water: Water, analyzed: Charges }
 
 // Takes the measured pH as right, and adds an inert ion to make up for any imbalance.
 pub fn RawWater.new(equilibria: Equilibria, analysis: Analysis) -> RawWater {
+  // The calcium, the carbonate and the species come from the analysis, whatever its other ions.
+  claim if succeeds {
+    identical(result.water.totals.calcium, analysis.calcium_mol_per_l)
+      and identical(result.water.totals.carbonate, analysis.total_carbonate_mol_per_l)
+      and identical(
+        result.water.species,
+        equilibria.species(analysis.total_carbonate_mol_per_l, antilog(-analysis.ph)),
+      )
+  }
+
   other_ions = charges_of(analysis.other_ions)
   totals = Totals {
     calcium: analysis.calcium_mol_per_l,
@@ -102,6 +114,13 @@ pub data Doses { lime: F64, acid: F64 }
 
 // Solves forward: adds the doses, and finds the pH at which the charges balance.
 pub fn Water.dosed(self, equilibria: Equilibria, doses: Doses) -> Water {
+  // Treatment adds only what's dosed, and the inert ion is carried through it.
+  claim identical(result.totals.calcium, @totals.calcium + doses.lime)
+  claim identical(result.totals.acid_anion, @totals.acid_anion + doses.acid)
+  claim identical(result.totals.carbonate, @totals.carbonate)
+  claim identical(result.totals.other_ions, @totals.other_ions)
+  claim identical(result.totals.inert_ion(), @totals.inert_ion())
+
   // The hydroxide of lime and the hydrogen of acid aren't totals. They follow from the balance.
   totals = Totals {
     ..@totals,
@@ -122,6 +141,8 @@ fn net_charge_at(equilibria: Equilibria, totals: Totals, hydrogen_activity: F64)
 fn balancing_activity(equilibria: Equilibria, totals: Totals) -> F64 {
   var low = F64.smallest_normal().bits(), high = F64.max_value().bits()
   while high - low > 1 {
+    decreases high - low
+
     middle = low + (high - low) / 2
     if net_charge_at(equilibria, totals, F64.from_bits(middle)) < 0.0 {
       low = middle
