@@ -20,3 +20,15 @@
 5. An imbalance in my analysis is reported and carried as an inert ion. It never changes my pH or
    my doses.
 6. Treatment adds only what's dosed: no carbonate comes or goes, and calcium rises by just the lime.
+
+## Other rules
+
+- A dose within 1e-13 of the amounts that it's the difference of is rounding, and counts as 0. So
+  water that's already on target gets no doses, and isn't refused.
+- The imbalance is positive minus negative charge, and its percentage is of their sum. It's reported
+  with a refusal too, and no imbalance is too large.
+- Water with no carbonate is refused, with carbonate as the obstacle. Water with no calcium can be
+  dosed, and its saturation index is shown as minus infinity.
+- Doses are of pure chemicals and don't change the water's volume. Any strong acid will do at the
+  dose in eq/L, and the mass is given for HCl.
+- There's no limit on pH, a concentration or a dose, so a dose may be more than would dissolve.
