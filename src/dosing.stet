@@ -65,6 +65,15 @@ pub fn solve(equilibria: Equilibria, raw: Water, target: Target) -> Outcome {
       and plan.treated.charges().net().abs() <= 1e-10
   }
 
+  // Whether they're given or refused, the doses are the ones that were worked out.
+  claim if succeeds and result is :reached(plan) {
+    identical(plan.doses, needed_doses(equilibria, raw, target))
+  }
+
+  claim if succeeds and result is :negative_dose(needed) {
+    identical(needed, needed_doses(equilibria, raw, target))
+  }
+
   // A refusal always has an obstacle to name.
   claim if succeeds and result is :negative_dose(needed) { needed.lime < 0.0 or needed.acid < 0.0 }
   claim (succeeds and result is :no_carbonate) == (raw.totals.carbonate == 0.0)
