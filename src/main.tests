@@ -75,6 +75,18 @@ test "a refusal names both chemicals" with scenarios {
   })
 }
 
+// At this index, the example's own calcium is just what a pH of 8.3 takes.
+test "a refusal doesn't name lime when it takes exactly none" with scenarios {
+  with_tool(() => {
+    expect run_for_target(8.3, -0.0018437067931666156) == refused_with(
+      [
+        "  Acid is an obstacle: it would take -1.4228482489417457e-04 eq/L (-5.188 mg/L as HCl).",
+        "    The lime that the targets allow leaves the pH too low, and acid only lowers it.",
+      ].join("\n")
+    )
+  })
+}
+
 test "a refusal names missing carbonate" with scenarios {
   with_tool(() => {
     run = run_with("0.0012", "0")

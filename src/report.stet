@@ -88,22 +88,34 @@ fn plan_text(plan: Plan) -> Text {
 
 const refusal = "No doses can reach these targets.\n"
 
+fn blame_lime(needed: Doses) -> Text {
+  "  Lime is an obstacle: it would take {lime_text(needed.lime)}.\n"
+    + "    The water already has more calcium than the targets allow.\n"
+}
+
+fn blame_acid(needed: Doses) -> Text {
+  reason = if needed.lime < 0.0 {
+    "Taking that lime out would leave the pH too low"
+  } else {
+    "The lime that the targets allow leaves the pH too low"
+  }
+
+  "  Acid is an obstacle: it would take {acid_text(needed.acid)}.\n"
+    + "    {reason}, and acid only lowers it.\n"
+}
+
 fn negative_dose_text(needed: Doses) -> Text {
+  // Each chemical whose dose is negative is named.
+  claim if needed.lime < 0.0 { result.contains(blame_lime(needed)) }
+  claim if needed.acid < 0.0 { result.contains(blame_acid(needed)) }
+
+  // A chemical whose dose could be added, even a dose of nothing, is never blamed.
+  claim if needed.lime >= 0.0 and needed.acid < 0.0 { result == refusal + blame_acid(needed) }
+  claim if needed.acid >= 0.0 and needed.lime < 0.0 { result == refusal + blame_lime(needed) }
+
   var text = "{refusal}"
-  if needed.lime < 0.0 {
-    text += "  Lime is an obstacle: it would take {lime_text(needed.lime)}.\n"
-    text += "    The water already has more calcium than the targets allow.\n"
-  }
-
-  if needed.acid < 0.0 {
-    text += "  Acid is an obstacle: it would take {acid_text(needed.acid)}.\n"
-    text += if needed.lime < 0.0 {
-      "    Taking that lime out would leave the pH too low, and acid only lowers it.\n"
-    } else {
-      "    The lime that the targets allow leaves the pH too low, and acid only lowers it.\n"
-    }
-  }
-
+  if needed.lime < 0.0 { text += blame_lime(needed) }
+  if needed.acid < 0.0 { text += blame_acid(needed) }
   text
 }
 
