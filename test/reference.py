@@ -16,6 +16,11 @@ getcontext().prec = 60
 TEN = Decimal(10)
 TARGET_TOLERANCE = Decimal("1e-6")
 CHARGE_TOLERANCE = Decimal("1e-10")
+ROUNDING = Decimal("1e-13")  # of the amounts that a figure is worked out from
+
+# The molar masses of Ca(OH)2 and HCl in mg, to the nearest one, from the atomic weights.
+H, O, CL, CA = map(Decimal, ["1007.94", "15999.4", "35453", "40078"])
+MOLAR_MASS = {"Lime": round(CA + 2 * (O + H)), "Acid": round(H + CL)}
 
 
 class Model:
@@ -24,7 +29,9 @@ class Model:
         self.analysis, self.target = problem["analysis"], problem["target"]
         self.gamma = problem["activity_coefficients"]
         self.k = {name[1:]: TEN**-pk for name, pk in problem["constants"].items()}
-        self.others = sum(ion["charge"] * ion["mol_per_l"] for ion in self.analysis["other_ions"])
+        others = [ion["charge"] * ion["mol_per_l"] for ion in self.analysis["other_ions"]]
+        self.cations = sum(charge for charge in others if charge > 0)
+        self.anions = sum(-charge for charge in others if charge < 0)
         self.imbalance = 0
         self.imbalance = self.net_charge(self.analysis["ph"], 0, 0)
 
@@ -42,11 +49,31 @@ class Model:
             **{name: scale * share for name, share in relative.items()},
         }
 
-    def net_charge(self, ph, lime, acid):
+    def ions(self, ph, lime, acid):
+        """Returns each ion's charge and amount, by its label in the report."""
         s = self.species(ph)
-        positive = s["hydrogen"] + 2 * (self.analysis["calcium_mol_per_l"] + lime)
-        negative = s["hydroxide"] + s["bicarbonate"] + 2 * s["carbonate"] + acid
-        return positive - negative + self.others - self.imbalance
+        return {
+            "Ca++": (2, self.analysis["calcium_mol_per_l"] + lime),
+            "H2CO3 and CO2": (0, s["carbonic_acid"]),
+            "HCO3-": (-1, s["bicarbonate"]),
+            "CO3--": (-2, s["carbonate"]),
+            "H+": (1, s["hydrogen"]),
+            "OH-": (-1, s["hydroxide"]),
+            "Other cations": (1, self.cations),
+            "Other anions": (-1, self.anions),
+            "Acid's anion": (-1, acid),
+        }
+
+    def net_charge(self, ph, lime, acid):
+        return sum(z * amount for z, amount in self.ions(ph, lime, acid).values()) - self.imbalance
+
+    def gross_charge(self, ph, lime, acid):
+        """Returns the sum of the charges without their signs, apart from the inert ion's."""
+        return sum(abs(z * amount) for z, amount in self.ions(ph, lime, acid).values())
+
+    def index(self, ph, lime):
+        calcium = self.analysis["calcium_mol_per_l"] + lime
+        return (calcium * self.saturation_ratio_per_calcium(ph)).log10()
 
     def saturation_ratio_per_calcium(self, ph):
         carbonate = self.gamma["carbonate"] * self.species(ph)["carbonate"]
@@ -58,8 +85,7 @@ class Model:
         while high - low > Decimal("1e-12"):
             ph = (low + high) / 2
             low, high = (ph, high) if self.net_charge(ph, lime, acid) > 0 else (low, ph)
-        calcium = self.analysis["calcium_mol_per_l"] + lime
-        return ph, (calcium * self.saturation_ratio_per_calcium(ph)).log10()
+        return ph, self.index(ph, lime)
 
     def needed(self):
         """Returns the doses that reach the targets, which may be negative."""
@@ -73,19 +99,86 @@ def number_after(label, output):
     return Decimal(re.search(rf"^  {re.escape(label)} +(\S+)", output, re.M)[1])
 
 
+def check_digits(printed, exact, error=0):
+    """Checks a figure to its last digit. Before it was rounded, it may have been off by `error`."""
+    half_unit = TEN ** printed.as_tuple().exponent / 2
+    assert abs(printed - exact) <= half_unit + error, (printed, exact)
+
+
+def check_analysis(model, output):
+    ph = model.analysis["ph"]
+    check_digits(number_after("pH", output), ph, ROUNDING)
+    if model.index(ph, 0).is_infinite():
+        assert "  Saturation index  minus infinity\n" in output
+    else:
+        check_digits(number_after("Saturation index", output), model.index(ph, 0), ROUNDING)
+
+    line = re.search(r"imbalance  (\S+) eq/L \((\S+)%\), (.*)", output)
+    imbalance, percent, carried = line.groups()
+    gross = model.gross_charge(ph, 0, 0)
+    assert abs(Decimal(imbalance) - model.imbalance) <= abs(model.imbalance) / 10**6
+    check_digits(Decimal(percent), 100 * model.imbalance / gross, ROUNDING)
+    assert carried == f"carried as an inert {'anion' if model.imbalance > 0 else 'cation'}"
+
+
+def printed_doses(model, output):
+    """Returns the doses that are given or refused, after checking their sizes and masses."""
+    needed = model.needed()
+    calcium = model.analysis["calcium_mol_per_l"] + max(needed["Lime"], 0)
+    charges = model.gross_charge(model.analysis["ph"], 0, 0)
+    charges += model.gross_charge(model.target["ph"], needed["Lime"], 0)
+    error = {"Lime": ROUNDING * calcium, "Acid": ROUNDING * charges}
+
+    doses = {}
+    for name, dose, mass in re.findall(r"^  (Lime|Acid) .* (\S+) \w+/L \((\S+) mg/L", output, re.M):
+        doses[name] = Decimal(dose)
+        check_digits(doses[name], needed[name], error[name])
+        check_digits(Decimal(mass), needed[name] * MOLAR_MASS[name], error[name] * MOLAR_MASS[name])
+    return doses
+
+
 def check_doses(model, output):
-    lime, acid = number_after("Lime", output), number_after("Acid", output)
+    doses = printed_doses(model, output)
+    lime, acid = doses["Lime"], doses["Acid"]
     assert lime >= 0 and acid >= 0
     ph, index = model.forward(lime, acid)
     assert abs(ph - model.target["ph"]) <= TARGET_TOLERANCE, ph
     assert abs(index - model.target["saturation_index"]) <= TARGET_TOLERANCE, index
     assert abs(model.net_charge(model.target["ph"], lime, acid)) <= CHARGE_TOLERANCE
+    check_treated_water(model, output, lime, acid)
 
-    # The printed ions balance too, as far as their 13 digits can show.
-    charges = {"Ca++": 2, "HCO3-": -1, "CO3--": -2, "H+": 1, "OH-": -1, "Other cations": 1,
-               "Other anions": -1, "Acid's anion": -1, "Inert ion's charge": 1}
-    terms = [charge * number_after(label, output) for label, charge in charges.items()]
-    assert abs(sum(terms)) <= Decimal("6e-13") * sum(map(abs, terms))
+
+def check_treated_water(model, output, lime, acid):
+    # H+ is printed with more digits than the pH, so it says where to compare the other species.
+    ph = -(number_after("H+", output) * model.gamma["hydrogen"]).log10()
+    assert abs(ph - model.target["ph"]) <= TARGET_TOLERANCE, ph
+    check_digits(number_after("pH", output), ph, 10 * ROUNDING)
+    check_digits(number_after("Saturation index", output), model.index(ph, lime), 10 * ROUNDING)
+
+    ions = model.ions(ph, lime, acid)
+    for label, (_, amount) in ions.items():
+        check_digits(number_after(label, output), amount, 20 * ROUNDING * amount)
+    inert = number_after("Inert ion's charge", output)
+    check_digits(inert, -model.imbalance, ROUNDING * model.gross_charge(model.analysis["ph"], 0, 0))
+
+    # The printed ions balance too, as far as their 13 digits can show, and add up to the totals.
+    terms = [inert] + [z * number_after(label, output) for label, (z, _) in ions.items()]
+    error = Decimal("6e-13") * sum(map(abs, terms))
+    assert abs(sum(terms)) <= error
+    check_digits(number_after("Positive charge", output), sum(t for t in terms if t > 0), error)
+    check_digits(number_after("Negative charge", output), sum(-t for t in terms if t < 0), error)
+    assert abs(number_after("Net charge", output)) <= min(error, CHARGE_TOLERANCE)
+
+
+def check_refusal(model, output):
+    """Returns the obstacles."""
+    if model.analysis["total_carbonate_mol_per_l"] == 0:
+        assert re.findall(r"(\w+) is \w+ obstacle", output) == ["Carbonate"]
+        return ["Carbonate"]
+    obstacles = re.findall(r"(\w+) is an obstacle", output)
+    assert obstacles == [name for name, dose in model.needed().items() if dose < 0]
+    assert obstacles == list(printed_doses(model, output))
+    return obstacles
 
 
 def check(problem):
@@ -93,19 +186,17 @@ def check(problem):
     text = json.dumps(problem)
     run = subprocess.run([os.environ["PROGRAM"], "-"], input=text, capture_output=True, text=True)
     try:
-        if run.returncode == 3:
-            assert "Doses" not in run.stdout and "obstacle" not in run.stdout
-            return "beyond precision"
         model = Model(text)
-        imbalance = number_after("Charge imbalance", run.stdout)
-        assert abs(imbalance - model.imbalance) <= abs(model.imbalance) / 10**6
+        analysis, _, answer = run.stdout.partition("\n\n")
+        check_analysis(model, analysis)
+        if run.returncode == 3:
+            assert answer == ""
+            return "beyond precision"
         if run.returncode == 0:
-            check_doses(model, run.stdout)
+            check_doses(model, answer)
             return "reached"
         assert run.returncode == 1
-        obstacles = re.findall(r"(\w+) is an obstacle", run.stdout)
-        assert obstacles == [name for name, dose in model.needed().items() if dose < 0]
-        return " and ".join(obstacles)
+        return " and ".join(check_refusal(model, answer))
     except AssertionError:
         print(text[:2000], run.stdout, run.stderr, sep="\n")
         raise
@@ -143,6 +234,12 @@ def plant_water():
     return problem
 
 
+def water_without(amount):
+    problem = plant_water()
+    problem["analysis"][amount] = 0
+    return problem
+
+
 def extreme_water():
     problem = plant_water()
     problem["analysis"].update(
@@ -163,6 +260,10 @@ def main():
     # Water that a plant could see always gets an answer, and every kind of answer comes up.
     answers = {check(plant_water()) for _ in range(count)}
     assert answers == {"reached", "Lime", "Acid", "Lime and Acid"}, answers
+
+    for _ in range(count // 10):
+        assert check(water_without("calcium_mol_per_l")) in {"reached", "Acid"}
+        assert check(water_without("total_carbonate_mol_per_l")) == "Carbonate"
 
     # Absurd water may be beyond the program's precision, but never gets a wrong answer.
     answers = {check(extreme_water()) for _ in range(count)}
