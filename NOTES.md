@@ -26,7 +26,8 @@
 - A dose within 1e-13 of the amounts that it's the difference of is rounding, and counts as 0. So
   water that's already on target gets no doses, and isn't refused.
 - The imbalance is positive minus negative charge, and its percentage is of their sum. It's reported
-  with a refusal too, and no imbalance is too large.
+  with a refusal too, and is never a reason to refuse. One within 1e-14 of that sum is rounding, so
+  it's reported as 0, with no inert ion.
 - Water with no carbonate is refused, with carbonate as the obstacle. Water with no calcium can be
   dosed, and its saturation index is shown as minus infinity.
 - Doses are of pure chemicals and don't change the water's volume. Any strong acid will do at the

@@ -23,4 +23,4 @@ Treated water, solved forward from the doses
   Inert ion's charge  -3.951257512386e-05  eq/L
   Positive charge      2.173313938537e-03  eq/L
   Negative charge      2.173313938537e-03  eq/L
-  Net charge           4.336808689942e-19  eq/L
+  Net charge           8.673617379884e-19  eq/L

@@ -95,6 +95,10 @@ test "the check rejects water that misses a target or is out of balance" {
   var unbalanced = copy water
   unbalanced.totals.background_charge += sign * 2e-10
   expect not meets(equilibria(), unbalanced, target)
+
+  var wrong_inert_ion = copy water
+  wrong_inert_ion.totals.inert_ion += sign * 2e-10
+  expect not meets(equilibria(), wrong_inert_ion, target)
 }
 
 test "targets that floats can't solve for aren't blamed on a chemical" {

@@ -17,7 +17,7 @@ fn index_text(saturation_index: F64) -> Text {
 fn fixed(x: F64) -> Text { (x.round_to(6) + 0.0).to_fixed(6) }
 
 pub fn analysis(raw: RawWater) -> Text {
-  imbalance = raw.analyzed.net()
+  imbalance = raw.analyzed.imbalance()
   percent = imbalance / raw.analyzed.gross() * 100.0
   carried = if imbalance > 0.0 {
     "carried as an inert anion"
@@ -58,7 +58,7 @@ fn composition(water: Water) -> Text {
     ("Other cations", water.totals.other_ions.positive, "eq/L"),
     ("Other anions", water.totals.other_ions.negative, "eq/L"),
     ("Acid's anion", water.totals.acid_anion, "eq/L"),
-    ("Inert ion's charge", water.totals.inert_ion(), "eq/L"),
+    ("Inert ion's charge", water.totals.inert_ion, "eq/L"),
     ("Positive charge", charges.positive, "eq/L"),
     ("Negative charge", charges.negative, "eq/L"),
     ("Net charge", charges.net(), "eq/L"),

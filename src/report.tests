@@ -1,3 +1,47 @@
+import ./analysis { Analysis, Ion }
+import ./dosing { Target }
+import ./equilibrium { Constants, Equilibria }
+import ./samples { constants, ideal_coefficients }
+
+// At pH 7, these make H+ equal OH-, and split carbonate 1 : 10 : 1, for 1 equivalent a mole.
+fn round_equilibria() -> Equilibria {
+  Equilibria(Constants { ..constants, pk1: 6.0, pk2: 8.0 }, ideal_coefficients)
+}
+
+fn neutral_water(calcium: F64, carbonate: F64, sodium: F64, chloride: F64) -> RawWater {
+  RawWater(round_equilibria(), Analysis {
+    ph: 7.0,
+    calcium_mol_per_l: calcium,
+    total_carbonate_mol_per_l: carbonate,
+    other_ions: [
+      Ion { name: "sodium", charge: 1, mol_per_l: sodium },
+      Ion { name: "chloride", charge: -1, mol_per_l: chloride },
+    ],
+  })
+}
+
+test "an analysis that balances exactly has no inert ion, however its floats round" {
+  raw = each(
+    neutral_water(0.0, 0.0, 0.0, 0.0),
+    neutral_water(0.0, 0.0, 0.1, 0.1),
+    neutral_water(1e-4, 0.0, 1e-4, 3e-4),
+    neutral_water(4e-4, 1.2e-3, 7e-4, 3e-4),
+  )
+
+  expect analysis(raw).ends_with("  0.000000e+00 eq/L (0.00%), so there is no inert ion\n")
+}
+
+test "water that's said to have no inert ion has none after treatment" {
+  raw = neutral_water(4e-4, 1.2e-3, 7e-4, 3e-4)
+  solved = dosing.solve(round_equilibria(), raw.water, Target { ph: 7.0, saturation_index: 1.5 })
+  expect outcome(solved).contains("Inert ion's charge  0.000000000000e+00  eq/L\n")
+}
+
+test "a slight imbalance is still reported, and carried" {
+  expect analysis(neutral_water(0.0, 0.0, 1.000000000001e-3, 1e-3)).ends_with("inert anion\n")
+  expect analysis(neutral_water(0.0, 0.0, 1e-3, 1.000000000001e-3)).ends_with("inert cation\n")
+}
+
 test "only a chemical whose dose is below 0 is blamed" {
   doses = [-1e-3, -5e-324, -0.0, 0.0, 5e-324, 1e-3]
   (lime, acid) = (each(0..doses.size), each(0..doses.size))

@@ -15,6 +15,15 @@ pub const coefficients = Coefficients {
   calcium: 0.73,
 }
 
+pub const ideal_coefficients = Coefficients {
+  hydrogen: 1.0,
+  hydroxide: 1.0,
+  carbonic_acid: 1.0,
+  bicarbonate: 1.0,
+  carbonate: 1.0,
+  calcium: 1.0,
+}
+
 pub const soft_water = Analysis {
   ph: 7.2,
   calcium_mol_per_l: 4e-4,

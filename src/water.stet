@@ -12,6 +12,11 @@ pub data Charges { positive: F64, negative: F64 }
 pub fn Charges.net(self) -> F64 { @positive - @negative }
 pub fn Charges.gross(self) -> F64 { @positive + @negative }
 
+// The net charge, or 0 if it's no more than rounding, as it is for 0.1 + 0.2 against 0.3.
+pub fn Charges.imbalance(self) -> F64 {
+  if @net().abs() <= charge_rounding * @gross() { 0.0 } else { @net() }
+}
+
 // Huge charges can round to the same float while they differ by more than the tolerance.
 pub fn Charges.surely_balance(self, tolerance: F64) -> Bool {
   claim if result and tolerance <= 1.0 { @net().abs() <= tolerance }
@@ -24,14 +29,12 @@ pub data Totals {
   calcium: F64,
   carbonate: F64,
   other_ions: Charges,
-  // The net charge of the other ions and the inert ion together. It's stored in place of the inert
-  // ion's own charge, so that the rounding of a brine's large amounts can't move the pH.
+  inert_ion: F64,  // The signed charge that makes up for the analysis's imbalance.
+  // The net charge of the other ions and the inert ion together. It isn't worked out from those,
+  // so that the rounding of a brine's large amounts can't move the pH.
   background_charge: F64,
   acid_anion: F64,
 }
-
-// The signed charge that makes up for the analysis's imbalance.
-pub fn Totals.inert_ion(self) -> F64 { @background_charge - @other_ions.net() }
 
 // The net charge that doesn't depend on pH. In balanced water, it equals the alkalinity.
 fn Totals.fixed_charge(self) -> F64 { 2.0 * @calcium + @background_charge - @acid_anion }
@@ -53,13 +56,13 @@ pub fn Water.charges(self) -> Charges {
     positive: @species.hydrogen
       + 2.0 * @totals.calcium
       + @totals.other_ions.positive
-      + max(@totals.inert_ion(), 0.0),
+      + max(@totals.inert_ion, 0.0),
     negative: @species.hydroxide
       + @species.bicarbonate
       + 2.0 * @species.carbonate
       + @totals.other_ions.negative
       + @totals.acid_anion
-      + max(-@totals.inert_ion(), 0.0),
+      + max(-@totals.inert_ion, 0.0),
   }
 }
 
@@ -98,6 +101,7 @@ pub fn RawWater.new(equilibria: Equilibria, analysis: Analysis) -> RawWater {
     calcium: analysis.calcium_mol_per_l,
     carbonate: analysis.total_carbonate_mol_per_l,
     other_ions,
+    inert_ion: 0.0,
     background_charge: other_ions.net(),
     acid_anion: 0.0,
   }
@@ -105,6 +109,7 @@ pub fn RawWater.new(equilibria: Equilibria, analysis: Analysis) -> RawWater {
   var water = Water(equilibria, totals, antilog(-analysis.ph))
   analyzed = water.charges()
   if not analyzed.gross().is_finite() { fail BeyondPrecision {} }
+  water.totals.inert_ion = 0.0 - analyzed.imbalance()  // A minus sign alone would make 0 into -0.
   water.totals.background_charge = water.species.alkalinity() - 2.0 * totals.calcium
   RawWater { water, analyzed }
 }
@@ -119,7 +124,7 @@ pub fn Water.dosed(self, equilibria: Equilibria, doses: Doses) -> Water {
   claim identical(result.totals.acid_anion, @totals.acid_anion + doses.acid)
   claim identical(result.totals.carbonate, @totals.carbonate)
   claim identical(result.totals.other_ions, @totals.other_ions)
-  claim identical(result.totals.inert_ion(), @totals.inert_ion())
+  claim identical(result.totals.inert_ion, @totals.inert_ion)
 
   // The hydroxide of lime and the hydrogen of acid aren't totals. They follow from the balance.
   totals = Totals {

@@ -1,5 +1,6 @@
-import ./equilibrium { Coefficients }
-import ./samples { Sample, Step, coefficients, constants, is_close, magnitude, soft_water }
+import ./samples {
+  Sample, Step, coefficients, constants, ideal_coefficients, is_close, magnitude, soft_water,
+}
 
 fn equilibria() -> Equilibria { Equilibria(constants, coefficients) }
 
@@ -7,18 +8,24 @@ test "an analysis with too much positive charge gets an inert anion" {
   raw = RawWater(equilibria(), soft_water)
   expect is_close(raw.analyzed.positive, 0.0017000678448757505)
   expect is_close(raw.analyzed.negative, 0.001664496432031835)
-  expect raw.water.totals.inert_ion().is_near(0.001664496432031835 - 0.0017000678448757505, 1e-17)
+  expect raw.water.totals.inert_ion.is_near(0.001664496432031835 - 0.0017000678448757505, 1e-17)
 }
 
 test "an analysis with too much negative charge gets an inert cation" {
   raw = RawWater(equilibria(), Analysis { ..soft_water, other_ions: [] })
-  expect raw.analyzed.net() < 0.0 and is_close(raw.water.totals.inert_ion(), -raw.analyzed.net())
+  expect raw.analyzed.net() < 0.0 and is_close(raw.water.totals.inert_ion, -raw.analyzed.net())
 }
 
 test "the inert ion balances any analysis, at its measured pH" (sample: Sample) {
   water = RawWater(equilibria(), sample.analysis()).water
   expect water.charges().net().abs() <= 1e-14
   expect is_close(water.ph, sample.analysis().ph)
+}
+
+test "only an imbalance within 1e-14 of the charges is rounding" {
+  sign = each(-1.0, 1.0)
+  expect Charges { positive: 0.5 + sign * 0.9e-14, negative: 0.5 }.imbalance() == 0.0
+  expect Charges { positive: 0.5 + sign * 1.1e-14, negative: 0.5 }.imbalance() * sign > 1e-14
 }
 
 test "a charge that overflows is reported" {
@@ -32,15 +39,7 @@ test "with no doses, solving forward gives back the measured pH" (sample: Sample
 }
 
 test "pure water takes the textbook pH of a strong acid or base" {
-  ideal = Equilibria(constants, Coefficients {
-    hydrogen: 1.0,
-    hydroxide: 1.0,
-    carbonic_acid: 1.0,
-    bicarbonate: 1.0,
-    carbonate: 1.0,
-    calcium: 1.0,
-  })
-
+  ideal = Equilibria(constants, ideal_coefficients)
   pure = RawWater(ideal, Analysis {
     ph: 7.0,
     calcium_mol_per_l: 0.0,

@@ -116,9 +116,12 @@ def check_analysis(model, output):
     line = re.search(r"imbalance  (\S+) eq/L \((\S+)%\), (.*)", output)
     imbalance, percent, carried = line.groups()
     gross = model.gross_charge(ph, 0, 0)
-    assert abs(Decimal(imbalance) - model.imbalance) <= abs(model.imbalance) / 10**6
     check_digits(Decimal(percent), 100 * model.imbalance / gross, ROUNDING)
-    assert carried == f"carried as an inert {'anion' if model.imbalance > 0 else 'cation'}"
+    if abs(model.imbalance) <= gross / 10**15:  # It balances to the last digit of a float.
+        assert Decimal(imbalance) == 0 and carried == "so there is no inert ion"
+    else:
+        assert abs(Decimal(imbalance) - model.imbalance) <= abs(model.imbalance) / 10**6
+        assert carried == f"carried as an inert {'anion' if model.imbalance > 0 else 'cation'}"
 
 
 def printed_doses(model, output):
@@ -240,6 +243,14 @@ def water_without(amount):
     return problem
 
 
+def balanced_water():
+    problem = plant_water()
+    imbalance = float(Model(json.dumps(problem)).imbalance)
+    ion = {"name": "ion", "charge": -1 if imbalance > 0 else 1, "mol_per_l": abs(imbalance)}
+    problem["analysis"]["other_ions"].append(ion)
+    return problem
+
+
 def extreme_water():
     problem = plant_water()
     problem["analysis"].update(
@@ -262,6 +273,7 @@ def main():
     assert answers == {"reached", "Lime", "Acid", "Lime and Acid"}, answers
 
     for _ in range(count // 10):
+        assert check(balanced_water()) != "beyond precision"
         assert check(water_without("calcium_mol_per_l")) in {"reached", "Acid"}
         assert check(water_without("total_carbonate_mol_per_l")) == "Carbonate"
 
