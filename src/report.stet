@@ -17,6 +17,13 @@ fn index_text(saturation_index: F64) -> Text {
 fn fixed(x: F64) -> Text { (x.round_to(6) + 0.0).to_fixed(6) }
 
 pub fn analysis(raw: RawWater) -> Text {
+  // The report gives the inert ion that's really carried, and says so if there's none.
+  spec inert_ion = raw.water.totals.inert_ion
+  claim result.contains("Charge imbalance  {scientific(raw.analyzed.imbalance(), 6)} eq/L")
+  claim if inert_ion < 0.0 { result.ends_with("carried as an inert anion\n") }
+  claim if inert_ion > 0.0 { result.ends_with("carried as an inert cation\n") }
+  claim if inert_ion == 0.0 { result.ends_with("so there is no inert ion\n") }
+
   imbalance = raw.analyzed.imbalance()
   percent = imbalance / raw.analyzed.gross() * 100.0
   carried = if imbalance > 0.0 {

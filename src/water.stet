@@ -14,6 +14,13 @@ pub fn Charges.gross(self) -> F64 { @positive + @negative }
 
 // The net charge, or 0 if it's no more than rounding, as it is for 0.1 + 0.2 against 0.3.
 pub fn Charges.imbalance(self) -> F64 {
+  // No imbalance is made up, and none that's real is hidden.
+  spec is_finite = @gross().is_finite() and @positive >= 0.0 and @negative >= 0.0
+  claim if is_finite { result == 0.0 or result == @positive - @negative }
+  claim if is_finite {
+    (result == 0.0) == ((@positive - @negative).abs() <= 1e-14 * (@positive + @negative))
+  }
+
   if @net().abs() <= charge_rounding * @gross() { 0.0 } else { @net() }
 }
 
@@ -82,7 +89,9 @@ fn charges_of(ions: [Ion]) -> Charges {
 }
 
 // The water before treatment, and the charges that its analysis accounted for.
-pub data RawWater { water: Water, analyzed: Charges }
+pub type RawWater { pub readonly water: Water, pub readonly analyzed: Charges }
+  // The inert ion cancels exactly the imbalance that's reported.
+  claim @water.totals.inert_ion == -@analyzed.imbalance()
 
 // Takes the measured pH as right, and adds an inert ion to make up for any imbalance.
 pub fn RawWater.new(equilibria: Equilibria, analysis: Analysis) -> RawWater {
@@ -94,6 +103,20 @@ pub fn RawWater.new(equilibria: Equilibria, analysis: Analysis) -> RawWater {
         result.water.species,
         equilibria.species(analysis.total_carbonate_mol_per_l, antilog(-analysis.ph)),
       )
+  }
+
+  // So does the pH. The water has no acid yet.
+  claim if succeeds {
+    identical(result.water.ph, -antilog(-analysis.ph).log10())
+      and result.water.totals.acid_anion == 0.0
+  }
+
+  // The imbalance is that of this same water without its inert ion.
+  claim if succeeds {
+    identical(
+      result.analyzed,
+      Water { ..result.water, totals: Totals { ..result.water.totals, inert_ion: 0.0 } }.charges(),
+    )
   }
 
   other_ions = charges_of(analysis.other_ions)
@@ -133,23 +156,48 @@ pub fn Water.dosed(self, equilibria: Equilibria, doses: Doses) -> Water {
     acid_anion: @totals.acid_anion + doses.acid,
   }
 
-  Water(equilibria, totals, balancing_activity(equilibria, totals))
+  Water(equilibria, totals, balancing_activity(equilibria, totals.carbonate, totals.fixed_charge()))
 }
 
-fn net_charge_at(equilibria: Equilibria, totals: Totals, hydrogen_activity: F64) -> F64 {
-  totals.fixed_charge() - equilibria.species(totals.carbonate, hydrogen_activity).alkalinity()
+// Whatever its other ions, and so its imbalance, an analysis has the same pH and saturation index,
+// both as it is and after any doses.
+pub proof fn imbalance_never_changes_ph(
+  equilibria: Equilibria,
+  a: Analysis,
+  b: Analysis,
+  doses: Doses,
+) {
+  require identical(b, Analysis { ..a, other_ions: b.other_ions })
+
+  claim if RawWater(equilibria, a) returns x and RawWater(equilibria, b) returns y {
+    reads_the_same(x.water, y.water)
+      and reads_the_same(x.water.dosed(equilibria, doses), y.water.dosed(equilibria, doses))
+  }
+}
+
+spec fn reads_the_same(a: Water, b: Water) -> Bool {
+  identical(a.ph, b.ph) and identical(a.saturation_index, b.saturation_index)
+}
+
+fn net_charge_at(
+  equilibria: Equilibria,
+  carbonate: F64,
+  fixed_charge: F64,
+  hydrogen_activity: F64,
+) -> F64 {
+  fixed_charge - equilibria.species(carbonate, hydrogen_activity).alkalinity()
 }
 
 // Net charge rises with the activity of hydrogen ions, so it crosses zero once. Positive floats are
 // in the same order as their bits, so bisecting the bits needs no guess or tolerance, and ends on
 // neighboring floats within 63 steps.
-fn balancing_activity(equilibria: Equilibria, totals: Totals) -> F64 {
+fn balancing_activity(equilibria: Equilibria, carbonate: F64, fixed_charge: F64) -> F64 {
   var low = F64.smallest_normal().bits(), high = F64.max_value().bits()
   while high - low > 1 {
     decreases high - low
 
     middle = low + (high - low) / 2
-    if net_charge_at(equilibria, totals, F64.from_bits(middle)) < 0.0 {
+    if net_charge_at(equilibria, carbonate, fixed_charge, F64.from_bits(middle)) < 0.0 {
       low = middle
     } else {
       high = middle
@@ -164,6 +212,8 @@ fn balancing_activity(equilibria: Equilibria, totals: Totals) -> F64 {
 pub fn Water.has_sure_ph(self, equilibria: Equilibria, margin: F64) -> Bool {
   fixed = 2.0 * @totals.calcium + @totals.background_charge.abs() + @totals.acid_anion
   doubt = charge_rounding * (fixed + @species.gross_charge())
-  net_charge_at(equilibria, @totals, antilog(margin - @ph)) > doubt
-    and net_charge_at(equilibria, @totals, antilog(-margin - @ph)) < -doubt
+  net_charge_at(equilibria, @totals.carbonate, @totals.fixed_charge(), antilog(margin - @ph))
+      > doubt
+    and net_charge_at(equilibria, @totals.carbonate, @totals.fixed_charge(), antilog(-margin - @ph))
+      < -doubt
 }
