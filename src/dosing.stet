@@ -46,7 +46,7 @@ fn meets(equilibria: Equilibria, treated: Water, target: Target) -> Bool {
   treated.ph.is_near(target.ph, target_tolerance / 2.0)
     and treated.saturation_index.is_near(target.saturation_index, target_tolerance / 2.0)
     and treated.has_sure_ph(equilibria, target_tolerance / 4.0)
-    and treated.charges().surely_balance(charge_tolerance)
+    and treated.is_in_balance(charge_tolerance)
 }
 
 pub fn solve(equilibria: Equilibria, raw: Water, target: Target) -> Outcome {
@@ -64,6 +64,9 @@ pub fn solve(equilibria: Equilibria, raw: Water, target: Target) -> Outcome {
       and (plan.treated.saturation_index - target.saturation_index).abs() <= 1e-6
       and plan.treated.charges().net().abs() <= 1e-10
   }
+
+  // It's also in balance if its ions are added up one by one, without the solver's own sums.
+  claim if succeeds and result is :reached(plan) { plan.treated.net_charge().abs() <= 1e-10 }
 
   // Whether they're given or refused, the doses are the ones that were worked out.
   claim if succeeds and result is :reached(plan) {

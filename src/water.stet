@@ -25,7 +25,7 @@ pub fn Charges.imbalance(self) -> F64 {
 }
 
 // Huge charges can round to the same float while they differ by more than the tolerance.
-pub fn Charges.surely_balance(self, tolerance: F64) -> Bool {
+fn Charges.surely_balance(self, tolerance: F64) -> Bool {
   claim if result and tolerance <= 1.0 { @net().abs() <= tolerance }
 
   @net().abs() + charge_rounding * @gross().abs() <= tolerance
@@ -58,7 +58,50 @@ fn Water.new(equilibria: Equilibria, totals: Totals, hydrogen_activity: F64) -> 
   }
 }
 
+// Each ion's charge times its amount. The other ions and the inert ion are already in equivalents.
+pub spec fn Water.net_charge(self) -> F64 {
+  2.0 * @totals.calcium
+    + 1.0 * @species.hydrogen
+    + -1.0 * @species.hydroxide
+    + -1.0 * @species.bicarbonate
+    + -2.0 * @species.carbonate
+    + -1.0 * @totals.acid_anion
+    + @totals.other_ions.positive
+    - @totals.other_ions.negative
+    + @totals.inert_ion
+}
+
+// The same without the signs.
+spec fn Water.gross_charge(self) -> F64 {
+  2.0 * (@totals.calcium + @species.carbonate)
+    + (@species.hydrogen + @species.hydroxide + @species.bicarbonate + @totals.acid_anion)
+    + @totals.other_ions.positive
+    + @totals.other_ions.negative
+    + @totals.inert_ion.abs()
+}
+
+// Returns true if no ion's amount is negative or over a million moles a liter. Floats couldn't show
+// a balance of 1e-10 eq/L at a hundredth of that.
+fn Water.has_sound_amounts(self) -> Bool {
+  is_sound(@totals.calcium)
+    and is_sound(@species.hydrogen)
+    and is_sound(@species.hydroxide)
+    and is_sound(@species.bicarbonate)
+    and is_sound(@species.carbonate)
+    and is_sound(@totals.acid_anion)
+    and is_sound(@totals.other_ions.positive)
+    and is_sound(@totals.other_ions.negative)
+    and is_sound(@totals.inert_ion.abs())
+}
+
+fn is_sound(amount: F64) -> Bool { 0.0 <= amount <= 1e6 }
+
 pub fn Water.charges(self) -> Charges {
+  // Each ion is counted once, with its own charge, to within rounding.
+  spec rounding = 4e-15 * result.gross() + 1e-30
+  claim if @has_sound_amounts() { (result.net() - @net_charge()).abs() <= rounding }
+  claim if @has_sound_amounts() { (result.gross() - @gross_charge()).abs() <= rounding }
+
   Charges {
     positive: @species.hydrogen
       + 2.0 * @totals.calcium
@@ -71,6 +114,12 @@ pub fn Water.charges(self) -> Charges {
       + @totals.acid_anion
       + max(-@totals.inert_ion, 0.0),
   }
+}
+
+pub fn Water.is_in_balance(self, tolerance: F64) -> Bool {
+  claim if result and tolerance == 1e-10 { @net_charge().abs() <= 1e-10 }
+
+  @has_sound_amounts() and @charges().surely_balance(tolerance)
 }
 
 // The sums are exact, so that their rounding doesn't grow with the length of the list.

@@ -22,6 +22,52 @@ test "the inert ion balances any analysis, at its measured pH" (sample: Sample) 
   expect is_close(water.ph, sample.analysis().ph)
 }
 
+test "each ion is counted once, on its own side, with its own charge" {
+  inert_ion = each(-1.0, 1.0)
+  water = Water {
+    totals: Totals {
+      calcium: 10.0,
+      carbonate: 7.0,
+      other_ions: Charges { positive: 100.0, negative: 10.0 },
+      inert_ion,
+      background_charge: 7.0,
+      acid_anion: 100.0,
+    },
+    ph: 7.0,
+    saturation_index: 7.0,
+    species: Species {
+      hydrogen: 1000.0,
+      hydroxide: 1000.0,
+      carbonic_acid: 7.0,
+      bicarbonate: 10_000.0,
+      carbonate: 100_000.0,
+    },
+  }
+
+  expect water.charges()
+    == if inert_ion > 0.0 {
+      Charges { positive: 1121.0, negative: 211_110.0 }
+    } else {
+      Charges { positive: 1120.0, negative: 211_111.0 }
+    }
+}
+
+// Whole amounts are summed without rounding, so the answer is exact.
+test "the other ions are each counted once, with their own charge" (ions: List<(i8, u16)>) {
+  charges =
+    charges_of(ions.map(((charge, amount)) => Ion { name: "", charge, mol_per_l: F64(amount) }))
+  expect charges.positive == F64(ions.sum(((charge, amount)) => max(Int(charge), 0) * amount))
+  expect charges.negative == F64(ions.sum(((charge, amount)) => max(-Int(charge), 0) * amount))
+}
+
+test "a negative amount can't make up a balance" {
+  var water = RawWater(equilibria(), soft_water).water
+  expect water.is_in_balance(1e-10)
+  water.totals.acid_anion -= 1e-4
+  water.species.bicarbonate += 1e-4
+  expect not water.is_in_balance(1e-10)
+}
+
 test "only an imbalance within 1e-14 of the charges is rounding" {
   sign = each(-1.0, 1.0)
   expect Charges { positive: 0.5 + sign * 0.9e-14, negative: 0.5 }.imbalance() == 0.0
