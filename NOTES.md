@@ -24,7 +24,9 @@
 ## Other rules
 
 - A dose within 1e-13 of the amounts that it's the difference of is rounding, and counts as 0. So
-  water that's already on target gets no doses, and isn't refused.
+  water that's already on target gets no doses, and isn't refused. For lime, those amounts are the
+  calcium that the targets take. For acid, they're the charge of that calcium, and of the carbonates,
+  H+ and OH- both before and after.
 - The imbalance is positive minus negative charge, and its percentage is of their sum. It's reported
   with a refusal too, and is never a reason to refuse. One within 1e-14 of that sum is rounding, so
   it's reported as 0, with no inert ion.

@@ -24,6 +24,8 @@ pub type Outcome =
 
 // Without this, a target that takes exactly no dose would be refused whenever it rounded down.
 fn without_rounding(dose: F64, scale: F64) -> F64 {
+  claim identical(result, if dose.abs() <= 1e-13 * scale { 0.0 } else { dose })
+
   if dose.abs() <= rounding_fraction * scale { 0.0 } else { dose }
 }
 
@@ -31,13 +33,14 @@ fn without_rounding(dose: F64, scale: F64) -> F64 {
 fn needed_doses(equilibria: Equilibria, raw: Water, target: Target) -> Doses {
   species = equilibria.species(raw.totals.carbonate, antilog(-target.ph))
   calcium = equilibria.calcium_for(target.saturation_index, species.carbonate)
-  lime = without_rounding(calcium - raw.totals.calcium, calcium)
+  lime = calcium - raw.totals.calcium
 
-  // Each mole of lime adds two equivalents of alkalinity, and the acid takes away any excess.
+  // Each mole of lime adds two equivalents of alkalinity, and the acid takes away any excess. This
+  // counts even lime that's about to be dropped as rounding, or the acid could come out negative.
   excess = 2.0 * lime - (species.alkalinity() - raw.species.alkalinity())
   scale = 2.0 * calcium + species.gross_charge() + raw.species.gross_charge()
   if not (excess.is_finite() and scale.is_finite()) { fail BeyondPrecision {} }
-  Doses { lime, acid: without_rounding(excess, scale) }
+  Doses { lime: without_rounding(lime, calcium), acid: without_rounding(excess, scale) }
 }
 
 // Half of the targets' tolerance is for the result, and half for the doubt in it. The saturation

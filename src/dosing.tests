@@ -1,4 +1,5 @@
 import ./analysis { Analysis }
+import ./equilibrium { Coefficients, Constants }
 import ./samples { Sample, Step, between, coefficients, constants, magnitude, soft_water }
 import ./water { RawWater }
 
@@ -32,6 +33,36 @@ test "salty water isn't refused the pH that solving forward gives it" {
   analysis = Sample { ph: 229, calcium: 0, carbonate: 0, sodium: 0, sulfate: 750 }.analysis()
   goal = water_of(analysis).dosed(equilibria(), Doses { lime: 0.0, acid: 0.0 })
   expect outcome_for(analysis, goal.ph, goal.saturation_index) is :reached(_)
+}
+
+// In 60 digits, these targets take 4.2e-16 mol/L of lime and 7.8e-19 eq/L of acid.
+test "lime that's dropped as rounding doesn't make acid an obstacle" {
+  brackish = Equilibria(
+    Constants {
+      pk1: 6.17174799569678,
+      pk2: 10.452185402763515,
+      pkw: 14.224583771831867,
+      pksp: 8.534793710779114,
+    },
+    Coefficients {
+      hydrogen: 0.8617816233152271,
+      hydroxide: 0.7191868329451118,
+      carbonic_acid: 0.48774467494542567,
+      bicarbonate: 0.4704470131466604,
+      carbonate: 0.34951574362203985,
+      calcium: 0.8325138643349246,
+    },
+  )
+
+  raw = RawWater(brackish, Analysis {
+    ph: 6.276712252843652,
+    calcium_mol_per_l: 0.004182649570571309,
+    total_carbonate_mol_per_l: 2.461718292638747e-05,
+    other_ions: [],
+  })
+
+  target = Target { ph: 6.276712252898695, saturation_index: -3.27999257853691 }
+  expect solve(brackish, raw.water, target) is :reached(_)
 }
 
 test "water that's already on target needs no doses" (sample: Sample) {
@@ -69,6 +100,29 @@ test "a target just out of reach is refused, and isn't rounded into reach" {
   index = water_of(soft_water).saturation_index
   expect outcome_for(soft_water, soft_water.ph, index - 1e-10) is :negative_dose(_)
   expect outcome_for(soft_water, soft_water.ph + 1e-10, index) is :negative_dose(_)
+}
+
+test "lime is rounding within 1e-13 of the calcium, and no further" {
+  (share, is_rounding) =
+    each((-1.2e-13, false), (-0.8e-13, true), (0.8e-13, true), (1.2e-13, false))
+  var water = water_of(soft_water)
+  target = Target { ph: soft_water.ph, saturation_index: water.saturation_index }
+  water.totals.calcium *= 1.0 - share
+
+  lime = needed_doses(equilibria(), water, target).lime
+  expect if is_rounding { lime == 0.0 } else { (lime / 4e-4).is_near(share, 1e-14) }
+}
+
+test "acid is rounding within 1e-13 of the charges, and no further" {
+  (share, is_rounding) =
+    each((-1.2e-13, false), (-0.8e-13, true), (0.8e-13, true), (1.2e-13, false))
+  var water = water_of(soft_water)
+  target = Target { ph: soft_water.ph, saturation_index: water.saturation_index }
+  charges = 2.0 * 4e-4 + 2.0 * 1.0645e-3  // The calcium, and the carbonates before and after.
+  water.species.hydroxide += share * charges
+
+  acid = needed_doses(equilibria(), water, target).acid
+  expect if is_rounding { acid == 0.0 } else { (acid / charges).is_near(share, 1e-14) }
 }
 
 test "water with no carbonate has no saturation index to reach" {

@@ -80,7 +80,7 @@ test "a refusal doesn't name lime when it takes exactly none" with scenarios {
   with_tool(() => {
     expect run_for_target(8.3, -0.0018437067931666156) == refused_with(
       [
-        "  Acid is an obstacle: it would take -1.4228482489417457e-04 eq/L (-5.188 mg/L as HCl).",
+        "  Acid is an obstacle: it would take -1.4228482489417934e-04 eq/L (-5.188 mg/L as HCl).",
         "    The lime that the targets allow leaves the pH too low, and acid only lowers it.",
       ].join("\n")
     )

@@ -130,7 +130,8 @@ def printed_doses(model, output):
     calcium = model.analysis["calcium_mol_per_l"] + max(needed["Lime"], 0)
     charges = model.gross_charge(model.analysis["ph"], 0, 0)
     charges += model.gross_charge(model.target["ph"], needed["Lime"], 0)
-    error = {"Lime": ROUNDING * calcium, "Acid": ROUNDING * charges}
+    share = ROUNDING * Decimal("1.2")  # A dose that's dropped as rounding was itself rounded.
+    error = {"Lime": share * calcium, "Acid": share * charges}
 
     doses = {}
     for name, dose, mass in re.findall(r"^  (Lime|Acid) .* (\S+) \w+/L \((\S+) mg/L", output, re.M):
@@ -251,6 +252,19 @@ def balanced_water():
     return problem
 
 
+def barely_reachable():
+    """Returns targets that take doses about the size of rounding, of which neither is negative."""
+    problem = plant_water()
+    problem["analysis"]["total_carbonate_mol_per_l"] = magnitude(-5, -3)
+    model = Model(json.dumps(problem))
+    ph, step = model.analysis["ph"], Decimal("1e-20")
+    buffer = (model.net_charge(ph, 0, 0) - model.net_charge(ph + step, 0, 0)) / step
+    lime = model.analysis["calcium_mol_per_l"] * ROUNDING * Decimal(random.uniform(0.95, 1.1))
+    ph = float(ph + Decimal("1.99") * lime / buffer)
+    problem["target"] = {"ph": ph, "saturation_index": float(model.index(Decimal(repr(ph)), lime))}
+    return problem if min(Model(json.dumps(problem)).needed().values()) >= 0 else barely_reachable()
+
+
 def extreme_water():
     problem = plant_water()
     problem["analysis"].update(
@@ -276,6 +290,9 @@ def main():
         assert check(balanced_water()) != "beyond precision"
         assert check(water_without("calcium_mol_per_l")) in {"reached", "Acid"}
         assert check(water_without("total_carbonate_mol_per_l")) == "Carbonate"
+
+    for _ in range(count):
+        assert check(barely_reachable()) == "reached"
 
     # Absurd water may be beyond the program's precision, but never gets a wrong answer.
     answers = {check(extreme_water()) for _ in range(count)}
