@@ -27,6 +27,8 @@
   water that's already on target gets no doses, and isn't refused. For lime, those amounts are the
   calcium that the targets take. For acid, they're the charge of that calcium, and of the carbonates,
   H+ and OH- both before and after.
+- If floats can't confirm either the doses or a refusal, the program exits with 3, and blames no
+  chemical.
 - The imbalance is positive minus negative charge, and its percentage is of their sum. It's reported
   with a refusal too, and is never a reason to refuse. One within 1e-14 of that sum is rounding, so
   it's reported as 0, with no inert ion.

@@ -52,6 +52,28 @@ fn meets(equilibria: Equilibria, treated: Water, target: Target) -> Bool {
     and treated.is_in_balance(charge_tolerance)
 }
 
+// At the target pH, the water's own calcium already overshoots the index, and lime only adds more.
+fn is_lime_an_obstacle(equilibria: Equilibria, raw: Water, target: Target) -> Bool {
+  raw.trial(equilibria, target.ph, raw.totals.calcium).surely_overshoots(target.saturation_index)
+}
+
+// At the target pH, this calcium overshoots the index, and still leaves too little positive charge.
+// The index calls for less calcium and acid adds anions, and each of those leaves less still.
+fn is_acid_an_obstacle(equilibria: Equilibria, raw: Water, target: Target, calcium: F64) -> Bool {
+  trial = raw.trial(equilibria, target.ph, calcium)
+  trial.surely_overshoots(target.saturation_index) and trial.is_surely_negative()
+}
+
+// Checks a refusal by working forward, so that a slip in `needed_doses` can't blame a chemical.
+fn is_fair_refusal(equilibria: Equilibria, raw: Water, target: Target, needed: Doses) -> Bool {
+  // Any calcium that passes the test will do. This has enough to spare to cover half of the acid.
+  species = equilibria.species(raw.totals.carbonate, antilog(-target.ph))
+  ample = equilibria.calcium_for(target.saturation_index, species.carbonate) - needed.acid / 4.0
+
+  (needed.lime >= 0.0 or is_lime_an_obstacle(equilibria, raw, target))
+    and (needed.acid >= 0.0 or is_acid_an_obstacle(equilibria, raw, target, ample))
+}
+
 pub fn solve(equilibria: Equilibria, raw: Water, target: Target) -> Outcome {
   claim terminates
 
@@ -84,9 +106,25 @@ pub fn solve(equilibria: Equilibria, raw: Water, target: Target) -> Outcome {
   claim if succeeds and result is :negative_dose(needed) { needed.lime < 0.0 or needed.acid < 0.0 }
   claim (succeeds and result is :no_carbonate) == (raw.totals.carbonate == 0.0)
 
+  // Lime is only blamed if the index at the target pH is too high without any.
+  claim if succeeds and result is :negative_dose(needed) and needed.lime < 0.0 {
+    raw.trial(equilibria, target.ph, raw.totals.calcium).saturation_index > target.saturation_index
+  }
+
+  // Acid is only blamed if, without any, even too much calcium can't hold the pH up to the target.
+  claim if succeeds and result is :negative_dose(needed) and needed.acid < 0.0 {
+    any calcium: F64 {
+      raw.trial(equilibria, target.ph, calcium).saturation_index > target.saturation_index
+        and raw.trial(equilibria, target.ph, calcium).net_charge < 0.0
+    }
+  }
+
   if raw.totals.carbonate == 0.0 { return :no_carbonate }
   doses = needed_doses(equilibria, raw, target)
-  if doses.lime < 0.0 or doses.acid < 0.0 { return :negative_dose(needed: doses) }
+  if doses.lime < 0.0 or doses.acid < 0.0 {
+    if not is_fair_refusal(equilibria, raw, target, doses) { fail BeyondPrecision {} }
+    return :negative_dose(needed: doses)
+  }
 
   // The forward solution knows nothing of the targets, so it's a real check of the doses.
   treated = raw.dosed(equilibria, doses)

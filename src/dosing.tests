@@ -1,7 +1,7 @@
 import ./analysis { Analysis }
 import ./equilibrium { Coefficients, Constants }
 import ./samples { Sample, Step, between, coefficients, constants, magnitude, soft_water }
-import ./water { RawWater }
+import ./water { RawWater, Trial }
 
 fn equilibria() -> Equilibria { Equilibria(constants, coefficients) }
 fn water_of(analysis: Analysis) -> Water { RawWater(equilibria(), analysis).water }
@@ -153,6 +153,58 @@ test "the check rejects water that misses a target or is out of balance" {
   var wrong_inert_ion = copy water
   wrong_inert_ion.totals.inert_ion += sign * 2e-10
   expect not meets(equilibria(), wrong_inert_ion, target)
+}
+
+test "the check rejects any refusal of targets that some doses reach" (
+  sample: Sample,
+  lime: Step,
+  acid: Step,
+  blamed: Step,
+) {
+  water = water_of(sample.analysis())
+  doses = Doses { lime: magnitude(-8.0, -1.0, lime), acid: magnitude(-8.0, -1.0, acid) }
+  goal = water.dosed(equilibria(), doses)
+  target = Target { ph: goal.ph, saturation_index: goal.saturation_index }
+
+  negative = -magnitude(-18.0, 1.0, blamed)
+  expect not is_fair_refusal(equilibria(), water, target, Doses { ..doses, lime: negative })
+  expect not is_fair_refusal(equilibria(), water, target, Doses { ..doses, acid: negative })
+}
+
+test "the check rejects a refusal that blames both chemicals when one is the obstacle" {
+  target =
+    each(Target { ph: 7.0, saturation_index: -1.4 }, Target { ph: 8.3, saturation_index: 0.0 })
+  water = water_of(soft_water)
+  needed = needed_doses(equilibria(), water, target)
+  expect is_fair_refusal(equilibria(), water, target, needed)
+
+  both = Doses { lime: -needed.lime.abs(), acid: -needed.acid.abs() }
+  expect not is_fair_refusal(equilibria(), water, target, both)
+}
+
+test "a dose that's negative by more than rounding is refused, and passes the check" (
+  sample: Sample,
+  shift: Step,
+) {
+  analysis = sample.analysis()
+  index = water_of(analysis).saturation_index - magnitude(-13.0, 0.0, shift)
+  :negative_dose(needed) = outcome_for(analysis, analysis.ph, index) else panic("it wasn't refused")
+  expect needed.lime < 0.0
+}
+
+// In 60 digits, neither dose is negative. But floats this large can't hold the index to 1e-13.
+test "a dose that's only negative by rounding blames no chemical" {
+  blurred = Equilibria(Constants { ..constants, pksp: 1028.48 }, coefficients)
+  raw = RawWater(blurred, soft_water).water
+  target = Target { ph: 7.2, saturation_index: 1018.8054218524726 }
+  expect needed_doses(blurred, raw, target).lime < 0.0
+  expect solve(blurred, raw, target) fails BeyondPrecision {}
+}
+
+test "the check doesn't trust an index or a charge that's within its doubt" {
+  trial = Trial { saturation_index: 1.0, net_charge: -1.0, index_doubt: 0.25, charge_doubt: 0.5 }
+  expect trial.surely_overshoots(0.5) and not trial.surely_overshoots(0.75)
+  expect trial.is_surely_negative() and not Trial { ..trial, net_charge: -0.5 }.is_surely_negative()
 }
 
 test "targets that floats can't solve for aren't blamed on a chemical" {

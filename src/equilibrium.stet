@@ -41,15 +41,19 @@ pub data Equilibria {
   kw: F64,       // {H+} [OH-]
   log_ksp: F64,  // log10([Ca++] [CO3--]) at saturation
   hydrogen_coefficient: F64,
+  log_scale: F64,  // The logarithms behind these, added without signs. It scales their rounding.
 }
 
 pub fn Equilibria.new(constants: Constants, gamma: Coefficients) -> Equilibria {
+  pks = [constants.pk1, constants.pk2, constants.pkw, constants.pksp]
+  gammas = [gamma.hydroxide, gamma.carbonic_acid, gamma.bicarbonate, gamma.carbonate, gamma.calcium]
   Equilibria {
     k1: antilog(gamma.carbonic_acid.log10() - gamma.bicarbonate.log10() - constants.pk1),
     k2: antilog(gamma.bicarbonate.log10() - gamma.carbonate.log10() - constants.pk2),
     kw: antilog(-gamma.hydroxide.log10() - constants.pkw),
     log_ksp: -gamma.calcium.log10() - gamma.carbonate.log10() - constants.pksp,
     hydrogen_coefficient: full_precision(gamma.hydrogen),
+    log_scale: pks.sum(pk => pk.abs()) + gammas.sum(each => each.log10().abs()),
   }
 }
 

@@ -5,6 +5,7 @@ The model is written from the spec and works in activities, with none of the pro
 To try more cases than usual, pass their number.
 """
 import json
+import math
 import os
 import random
 import re
@@ -185,10 +186,14 @@ def check_refusal(model, output):
     return obstacles
 
 
+def run_program(text):
+    return subprocess.run([os.environ["PROGRAM"], "-"], input=text, capture_output=True, text=True)
+
+
 def check(problem):
     """Returns what the program answered, after checking that it's right."""
     text = json.dumps(problem)
-    run = subprocess.run([os.environ["PROGRAM"], "-"], input=text, capture_output=True, text=True)
+    run = run_program(text)
     try:
         model = Model(text)
         analysis, _, answer = run.stdout.partition("\n\n")
@@ -265,6 +270,18 @@ def barely_reachable():
     return problem if min(Model(json.dumps(problem)).needed().values()) >= 0 else barely_reachable()
 
 
+def on_target_with_absurd_constants():
+    """Returns a water whose targets take only a trace of each dose, far below rounding."""
+    problem = plant_water()
+    for name, limit in {"pk1": 100, "pk2": 100, "pksp": 10_000}.items():
+        problem["constants"][name] += random.choice([0, random.uniform(-limit, limit)])
+    model = Model(json.dumps(problem))
+    index = math.nextafter(float(model.index(model.analysis["ph"], 0)), math.inf)
+    problem["target"] = {"ph": problem["analysis"]["ph"], "saturation_index": index}
+    assert min(Model(json.dumps(problem)).needed().values()) >= 0
+    return problem
+
+
 def extreme_water():
     problem = plant_water()
     problem["analysis"].update(
@@ -293,6 +310,11 @@ def main():
 
     for _ in range(count):
         assert check(barely_reachable()) == "reached"
+
+    # Where floats can't hold the constants well enough, it may give up, but it may not refuse.
+    for _ in range(count):
+        text = json.dumps(on_target_with_absurd_constants())
+        assert run_program(text).returncode in {0, 3}, text
 
     # Absurd water may be beyond the program's precision, but never gets a wrong answer.
     answers = {check(extreme_water()) for _ in range(count)}
