@@ -72,6 +72,11 @@ class Model:
         """Returns the sum of the charges without their signs, apart from the inert ion's."""
         return sum(abs(z * amount) for z, amount in self.ions(ph, lime, acid).values())
 
+    def buffer(self, ph):
+        """Returns the equivalents that it takes to move the pH, for each unit that it moves."""
+        step = Decimal("1e-20")
+        return (self.net_charge(ph, 0, 0) - self.net_charge(ph + step, 0, 0)) / step
+
     def index(self, ph, lime):
         calcium = self.analysis["calcium_mol_per_l"] + lime
         return (calcium * self.saturation_ratio_per_calcium(ph)).log10()
@@ -186,6 +191,18 @@ def check_refusal(model, output):
     return obstacles
 
 
+def check_beyond_precision(model):
+    """Checks that floats really couldn't confirm the doses. A refusal needs no such precision."""
+    needed = model.needed()
+    assert min(needed.values()) >= 0, needed
+
+    # With 16 digits, a balance of 1e-10 eq/L can't be seen in thousands of equivalents, and nor can
+    # a pH to 1e-6 where the charges are ten million times the buffer.
+    ph = model.target["ph"]
+    charges = model.gross_charge(ph, needed["Lime"], needed["Acid"]) + abs(model.imbalance)
+    assert charges >= 5000 or charges / model.buffer(ph) >= 10**7, (charges, model.buffer(ph))
+
+
 def run_program(text):
     return subprocess.run([os.environ["PROGRAM"], "-"], input=text, capture_output=True, text=True)
 
@@ -200,6 +217,7 @@ def check(problem):
         check_analysis(model, analysis)
         if run.returncode == 3:
             assert answer == ""
+            check_beyond_precision(model)
             return "beyond precision"
         if run.returncode == 0:
             check_doses(model, answer)
@@ -262,12 +280,21 @@ def barely_reachable():
     problem = plant_water()
     problem["analysis"]["total_carbonate_mol_per_l"] = magnitude(-5, -3)
     model = Model(json.dumps(problem))
-    ph, step = model.analysis["ph"], Decimal("1e-20")
-    buffer = (model.net_charge(ph, 0, 0) - model.net_charge(ph + step, 0, 0)) / step
+    ph = model.analysis["ph"]
     lime = model.analysis["calcium_mol_per_l"] * ROUNDING * Decimal(random.uniform(0.95, 1.1))
-    ph = float(ph + Decimal("1.99") * lime / buffer)
+    ph = float(ph + Decimal("1.99") * lime / model.buffer(ph))
     problem["target"] = {"ph": ph, "saturation_index": float(model.index(Decimal(repr(ph)), lime))}
     return problem if min(Model(json.dumps(problem)).needed().values()) >= 0 else barely_reachable()
+
+
+def barely_solvable():
+    """Returns targets that take 1 to 10,000 mol/L of lime, which is where floats give out."""
+    problem = plant_water()
+    problem["analysis"]["total_carbonate_mol_per_l"] = magnitude(-8, 0)
+    model = Model(json.dumps(problem))
+    index = model.index(model.target["ph"], Decimal(magnitude(0, 4)))
+    problem["target"]["saturation_index"] = float(index)
+    return problem
 
 
 def on_target_with_absurd_constants():
@@ -316,9 +343,10 @@ def main():
         text = json.dumps(on_target_with_absurd_constants())
         assert run_program(text).returncode in {0, 3}, text
 
-    # Absurd water may be beyond the program's precision, but never gets a wrong answer.
-    answers = {check(extreme_water()) for _ in range(count)}
-    assert {"reached", "beyond precision"} <= answers, answers
+    # Absurd water never gets a wrong answer, and only goes without one if floats can't give it.
+    for absurd_water in extreme_water, barely_solvable:
+        answers = {check(absurd_water()) for _ in range(count)}
+        assert {"reached", "beyond precision"} <= answers, answers
 
 
 main()
