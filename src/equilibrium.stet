@@ -1,4 +1,5 @@
 // The equilibria of water, dissolved carbonate and calcium carbonate. Concentrations are in mol/L.
+part proofs/equilibrium
 
 pub type Finite = F64 where it.is_finite(), "must be a finite number"
 pub type Coefficient = F64 where 0.0 < it <= F64.max_value(), "must be a finite number above 0"
@@ -84,9 +85,18 @@ pub fn Equilibria.species(self, total_carbonate: F64, hydrogen_activity: F64) ->
     agree(hydrogen_activity * result.carbonate, @k2 * result.bicarbonate)
   }
 
-  tested claim if is_in_range {
+  claim if is_in_range {
     agree(result.carbonic_acid + result.bicarbonate + result.carbonate, total_carbonate)
+  } by {
+    forms_add_up(total_carbonate, hydrogen_activity, @k1, @k2)
   }
+
+  // H+ has the activity that was asked for, and OH- obeys the ion product of water.
+  claim if is_in_range and 0.01 <= @hydrogen_coefficient <= 100.0 {
+    agree(@hydrogen_coefficient * result.hydrogen, hydrogen_activity)
+  }
+
+  claim if is_in_range and 1e-20 <= @kw <= 1.0 { agree(hydrogen_activity * result.hydroxide, @kw) }
 
   // Each form has its own quotient, so that a ratio that overflows makes it 0 and spoils no other.
   h = hydrogen_activity
