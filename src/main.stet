@@ -29,6 +29,33 @@ fn print(text: Str) {
 }
 
 fn run(options: Options) -> u8 {
+  // The problem that's solved is the one that was read.
+  claim before dosing.solve(equilibria, water, target) {
+    any problem.parse(_) returned given {
+      identical(target, given.target)
+        and Equilibria(given.constants, given.activity_coefficients) returns expected
+        and identical(equilibria, expected)
+        and RawWater(equilibria, given.analysis) returns raw
+        and identical(water, raw.water)
+    }
+  }
+
+  // The imbalance is printed first, so it's reported whatever the answer.
+  claim before dosing.solve(_, water, _) {
+    any report.analysis(raw) returned text {
+      identical(raw.water, water) and io.printed() == text.bytes
+    }
+  }
+
+  // What follows it is the solver's answer, with an exit code of 0 for doses and 1 for a refusal.
+  claim if succeeds {
+    any dosing.solve(_, _, _) returned outcome {
+      result == (if outcome is :reached(_) { 0 } else { 1 })
+        and io.printed() is some(text)
+        and text.ends_with(report.outcome(outcome))
+    }
+  }
+
   given = problem.parse(io.reader_or_stdin(options.file.path()).read_all())
   equilibria = Equilibria(given.constants, given.activity_coefficients)
   raw = RawWater(equilibria, given.analysis)

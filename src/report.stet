@@ -127,6 +127,17 @@ fn negative_dose_text(needed: Doses) -> Text {
 }
 
 pub fn outcome(solved: Outcome) -> Text {
+  // Each chemical's line has its own dose, and a refusal begins by saying that it is one.
+  claim if solved is :reached(plan) {
+    result.starts_with(
+      "Doses\n  Lime  {lime_text(plan.doses.lime)}\n  Acid  {acid_text(plan.doses.acid)}\n"
+    )
+  } else {
+    result.starts_with(refusal)
+  }
+
+  claim if solved is :negative_dose(needed) { result == negative_dose_text(needed) }
+
   match solved {
     :reached(plan) => plan_text(plan)
     :negative_dose(needed) => negative_dose_text(needed)
