@@ -1,7 +1,7 @@
 // Water at equilibrium, and its balance of charge. Concentrations are in mol/L and charges in eq/L.
 import math
 import ./analysis { Analysis, Ion }
-import ./equilibrium { BeyondPrecision, Equilibria, Species, antilog }
+import ./equilibrium { BeyondPrecision, Equilibria, Species, antilog, full_precision }
 
 // How far rounding may have moved a net charge, as a fraction of the charges that were summed.
 const charge_rounding = 1e-14
@@ -179,6 +179,10 @@ pub fn RawWater.new(equilibria: Equilibria, analysis: Analysis) -> RawWater {
   }
 
   var water = Water(equilibria, totals, antilog(-analysis.ph))
+
+  // If CO3-- underflowed, the index would be wrong, or read as if the water had no carbonate.
+  if totals.calcium > 0.0 and totals.carbonate > 0.0 { _ = full_precision(water.species.carbonate) }
+
   analyzed = water.charges()
   if not analyzed.gross().is_finite() { fail BeyondPrecision {} }
   water.totals.inert_ion = 0.0 - analyzed.imbalance()  // A minus sign alone would make 0 into -0.

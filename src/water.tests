@@ -79,6 +79,15 @@ test "a charge that overflows is reported" {
   expect RawWater(equilibria(), analysis) fails BeyondPrecision {}
 }
 
+test "an index that underflows is reported, and isn't shown as minus infinity" {
+  analysis = each(
+    Analysis { ..soft_water, ph: -160.0 },
+    Analysis { ..soft_water, total_carbonate_mol_per_l: 1e-320 },
+  )
+  expect RawWater(equilibria(), analysis) fails BeyondPrecision {}
+  expect RawWater(equilibria(), Analysis { ..analysis, calcium_mol_per_l: 0.0 }) succeeds
+}
+
 test "with no doses, solving forward gives back the measured pH" (sample: Sample) {
   water = RawWater(equilibria(), sample.analysis()).water
   expect water.dosed(equilibria(), Doses { lime: 0.0, acid: 0.0 }).ph.is_near(water.ph, 1e-8)
