@@ -79,10 +79,14 @@ pub fn Equilibria.species(self, total_carbonate: F64, hydrogen_activity: F64) ->
   // The three forms of carbonate obey the laws of mass action, and add up to the total.
   claim if is_in_range {
     agree(hydrogen_activity * result.bicarbonate, @k1 * result.carbonic_acid)
+  } by {
+    first_mass_action(total_carbonate, hydrogen_activity, @k1, @k2)
   }
 
   claim if is_in_range {
     agree(hydrogen_activity * result.carbonate, @k2 * result.bicarbonate)
+  } by {
+    second_mass_action(total_carbonate, hydrogen_activity, @k1, @k2)
   }
 
   claim if is_in_range {

@@ -1,7 +1,30 @@
-// Why the three forms of carbonate add up to the total, although each has its own quotient.
+// Why the forms of carbonate obey mass action and add up, although each has its own quotient.
 part of equilibrium
 
 spec fn is_within(a: F64, b: F64, error: F64) -> Bool { (a - b).abs() <= error }
+
+// Bicarbonate's divisor is `ratios`. It and another form are in the ratio of their divisors.
+proof fn quotients_obey_ratio(total: F64, a: F64, ratios: F64, b: F64, divisor: F64) {
+  require 1e-15 <= total <= 100.0, 1e-15 <= a <= 10.0, 1e-15 <= b <= 10.0
+  require 1.0 <= ratios <= 2e16, 1.0 <= divisor <= 2e32
+  require is_within(a * divisor, b * ratios, 1e-14 * (b * ratios))
+  claim agree(a * (total / ratios), b * (total / divisor))
+  claim agree(b * (total / divisor), a * (total / ratios))
+}
+
+proof fn first_mass_action(total: F64, h: F64, k1: F64, k2: F64) {
+  require 1e-15 <= total <= 100.0, 1e-15 <= h <= 10.0, 1e-15 <= k1 <= 1.0, 1e-15 <= k2 <= 1.0
+  claim agree(h * (total / (h / k1 + 1.0 + k2 / h)), k1 * (total / (1.0 + k1 / h * (1.0 + k2 / h))))
+
+  quotients_obey_ratio(total, h, h / k1 + 1.0 + k2 / h, k1, 1.0 + k1 / h * (1.0 + k2 / h))
+}
+
+proof fn second_mass_action(total: F64, h: F64, k1: F64, k2: F64) {
+  require 1e-15 <= total <= 100.0, 1e-15 <= h <= 10.0, 1e-15 <= k1 <= 1.0, 1e-15 <= k2 <= 1.0
+  claim agree(h * (total / (1.0 + h / k2 * (1.0 + h / k1))), k2 * (total / (h / k1 + 1.0 + k2 / h)))
+
+  quotients_obey_ratio(total, k2, h / k1 + 1.0 + k2 / h, h, 1.0 + h / k2 * (1.0 + h / k1))
+}
 
 // Each of the other two forms is the bicarbonate times its ratio to it, and those add up.
 proof fn forms_add_up(total: F64, h: F64, k1: F64, k2: F64) {
