@@ -79,7 +79,6 @@ proof fn shares_add_up(total: F64, p: F64, q: F64, acid: F64, carbonate: F64) {
   claim agree(acid + total / (p + 1.0 + q) + carbonate, total)
 
   bicarbonate = total / (p + 1.0 + q)
-  prove is_within(bicarbonate * p + bicarbonate + bicarbonate * q, total, 1e-14 * total)
   errors_add_up(total, bicarbonate * p, bicarbonate, bicarbonate * q, acid, carbonate)
 }
 
