@@ -212,6 +212,15 @@ test "targets that floats can't solve for aren't blamed on a chemical" {
   expect outcome_for(soft_water, ph, index) fails BeyondPrecision {}
 }
 
+test "a dose that overflows isn't given or blamed" {
+  // This takes 1.3e308 mol/L of lime, and twice that of acid.
+  index = water_of(soft_water).saturation_index + 311.5
+  expect needed_doses(equilibria(), water_of(soft_water), Target {
+    ph: 7.2,
+    saturation_index: index,
+  }) fails BeyondPrecision {}
+}
+
 test "a balance that only comes of rounding isn't accepted" {
   analysis = Analysis { ..soft_water, total_carbonate_mol_per_l: 2.6e-13 }
   expect outcome_for(analysis, 14.15, each(2.0, 3.0, 4.0, 5.27)) fails BeyondPrecision {}

@@ -32,7 +32,7 @@ test "an analysis that balances exactly has no inert ion, however its floats rou
 }
 
 test "water that's said to have no inert ion has none after treatment" {
-  raw = neutral_water(4e-4, 1.2e-3, 7e-4, 3e-4)
+  raw = neutral_water(4e-4, 1.2e-3, each(7e-4, 7.00000000000001e-4), 3e-4)
   solved = dosing.solve(round_equilibria(), raw.water, Target { ph: 7.0, saturation_index: 1.5 })
   expect outcome(solved).contains("Inert ion's charge  0.000000000000e+00  eq/L\n")
 }

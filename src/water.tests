@@ -60,6 +60,34 @@ test "the other ions are each counted once, with their own charge" (ions: List<(
   expect charges.negative == F64(ions.sum(((charge, amount)) => max(-Int(charge), 0) * amount))
 }
 
+test "charges that are too large to show 1e-10 aren't called balanced" {
+  expect Charges { positive: 4000.0, negative: 4000.0 }.surely_balance(1e-10)
+  expect not Charges { positive: 6000.0, negative: 6000.0 }.surely_balance(1e-10)
+}
+
+test "a pH isn't sure if rounding could hide the change of sign on either side" {
+  water = RawWater(equilibria(), soft_water).water
+  expect water.has_sure_ph(equilibria(), 1e-7)
+
+  // This leaves 1e-17 eq/L at one end of the margin, where rounding may be 2e-17.
+  side = each(-1.0, 1.0)
+  edge = water.trial(equilibria(), water.ph - side * 1e-7, water.totals.calcium).net_charge
+  var shifted = copy water
+  shifted.totals.background_charge -= edge - side * 1e-17
+  expect not shifted.has_sure_ph(equilibria(), 1e-7)
+}
+
+test "a trial at a water's own pH and calcium finds it as it is" (sample: Sample) {
+  analysis = sample.analysis()
+  water = RawWater(equilibria(), analysis).water
+  trial = water.trial(equilibria(), analysis.ph, analysis.calcium_mol_per_l)
+  expect trial.saturation_index == water.saturation_index and trial.net_charge.abs() <= 1e-16
+
+  // Its doubt is more than one rounding, and less than the 1e-13 that a dose is allowed.
+  expect 1e-15 < trial.index_doubt < 2e-14
+  expect 1e-15 < trial.charge_doubt / (2.0 * water.species.gross_charge()) < 5e-14
+}
+
 test "a negative amount can't make up a balance" {
   var water = RawWater(equilibria(), soft_water).water
   expect water.is_in_balance(1e-10)
