@@ -67,6 +67,8 @@ fn run(options: Options) -> u8 {
 }
 
 fn main() -> u8 {
+  claim never panics
+
   options = cli.read<Options>("limedose") catch e { return cli.report(e) }
   run(options) catch e {
     match e {
