@@ -4,6 +4,8 @@
 
 - **How closely must the targets be reproduced?** The spec gives a tolerance only for charge. We
   use 1e-6, in pH and in the saturation index.
+- **Is a target that's just out of reach refused?** Yes, even if doses of 0 would come within that
+  1e-6. So a target that's copied from the six decimals of the report may be refused for a trace.
 - **Which chemical is the obstacle when both doses would be negative?** We name both.
 - **Do the activity coefficients change with the doses?** The chemist supplies one set, so we use
   it for the water both before and after treatment.
@@ -25,10 +27,11 @@
 
 - A dose within 1e-13 of the amounts that it's the difference of is rounding, and counts as 0. So
   water that's already on target gets no doses, and isn't refused. For lime, those amounts are the
-  calcium that the targets take. For acid, they're the charge of that calcium, and of the carbonates,
-  H+ and OH- both before and after.
-- If floats can't confirm either the doses or a refusal, the program exits with 3, and blames no
-  chemical.
+  calcium that the targets take. For acid, they're the charge of that calcium, and of the
+  carbonates, H+ and OH- both before and after.
+- If floats can't confirm the doses, a refusal or the analyzed water's index, the program exits with
+  3, and blames no chemical. Thousands of eq/L of any ion, even the inert one, are too much to
+  confirm doses in.
 - The imbalance is positive minus negative charge, and its percentage is of their sum. It's reported
   with a refusal too, and is never a reason to refuse. One within 1e-14 of that sum is rounding, so
   it's reported as 0, with no inert ion.

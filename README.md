@@ -64,20 +64,48 @@ to change the ionic strength much, they'll be less accurate.
 **Proved:**
 - The solver never gives a negative dose. When it refuses, a dose that it worked out is negative or
   the water has no carbonate.
-- The other ions and the imbalance don't change the doses that it works out.
+- A refusal for a negative dose names each chemical whose dose is below 0, and not one whose dose is
+  0 or more.
+- The inert ion cancels exactly the imbalance that's reported, and the report rightly calls it an
+  anion, a cation or none. That imbalance is positive minus negative charge in the water as
+  analyzed, or 0 if that's within 1e-14 of their sum.
+- The other ions and the imbalance don't change the pH or the saturation index, before or after any
+  doses, or the doses that the solver works out.
+- The sums of charge that are checked and reported count each ion once, with its own charge, to 14
+  digits of their total, for amounts up to a million mol/L. The other ions go in as two sums, and
+  making those is only tested.
 - Dosing adds the lime to the calcium and the acid to its anion, and leaves total carbonate, the
   other ions and the inert ion as they were.
-- The ratios of the three carbonate species obey mass action to 13 digits, for pH -1 to 15, total
-  carbonate of 1e-15 to 100 mol/L, and constants of 1e-15 to 1 after correction for activity.
+- The three carbonate species obey mass action and add up to the total, to 13 digits, for pH -1 to
+  15, total carbonate of 1e-15 to 100 mol/L, and constants of 1e-15 to 1 after correction for
+  activity. There H+ and OH- match the pH too, if hydrogen's coefficient is 0.01 to 100 and water's
+  constant is 1e-20 to 1.
+- The command solves the problem that it parsed, and prints the analysis before it tries. If the
+  solver answers and the output can be written, the report ends with that answer, and the exit code
+  is 0 for doses and 1 for a refusal.
 - The solver always ends, and the program never panics.
 
-**Checked on every run,** and proved not to be skipped: before any doses are given, the program
-solves forward from them, without looking at the targets. The pH and the index must be within 1e-6
-of the targets, and the charges must balance within 1e-10 eq/L. Otherwise it exits with 3.
+**Checked on every run,** and proved not to be skipped. If a check fails, the program exits with 3.
+- Before any doses are given, the program solves forward from them, without looking at the targets.
+  The pH and the index must be within 1e-6 of the targets, and the ions' charges, with the inert
+  ion that was reported, must balance within 1e-10 eq/L.
+- Before lime or acid is blamed, the program tries the water at the target pH. For lime, the index
+  must be too high with none added. For acid, there must be too little positive charge with none
+  added, even with more calcium than the index allows.
+
+The proofs stop at logarithms and powers. The checks use the solver's own formulas for the species
+and the index, so a mistake in those would pass them. That a refusal's check rules out all doses
+also rests on an argument, which isn't proved: more calcium raises the index and the net charge, and
+acid lowers the net charge.
 
 **Only tested:**
-- That the chemistry's formulas are right, including the correction for activity, the sums of
-  charge, the size of the imbalance, and that the species add up to the total. test/reference.py
-  checks the printed doses and obstacles against a separate model in 60-digit arithmetic.
-- That reachable targets are never refused, and that ordinary water never exits with 3.
-- Reading the input, and the wording and numbers of the report.
+- That the correction for activity, the pH scale, the saturation index and the formulas for the
+  doses are right. test/reference.py compares every figure in the report, and each obstacle, with a
+  separate model in 60-digit arithmetic.
+- That reachable targets are never refused, even those that take doses as small as rounding. The
+  checks' allowances for rounding are estimates, and not proved bounds.
+- That the program doesn't give up needlessly. Ordinary water never exits with 3. For pH -1 to 15
+  and realistic constants, the model accepts that exit only for reachable targets whose charges come
+  to 5,000 eq/L or more, or to ten million times the water's buffer capacity.
+- Reading the input, formatting the numbers, the words that name an obstacle, the rest of the
+  report's wording, and exit codes 2 to 4.
