@@ -136,6 +136,25 @@ test "a target that's too extreme exits with 3, and gives no doses" with scenari
   })
 }
 
+// Each pair of changes cancels out, so the right doses are still the example's.
+test "numbers that a float holds too coarsely give no doses" with scenarios {
+  (pksp, piece, replacement) = each(
+    ("1000000000000008.48", `index": 0.2`, `index": 1000000000000000.2`),
+    ("329.48", `"calcium": 0.8`, `"calcium": 0.8e-321`),
+  )
+
+  with_tool(() => {
+    input = example().replace("8.48", pksp).replace(piece, replacement)
+    expect run_command("-", input) == CommandResult { exit_code: 3, stderr: beyond_precision }
+  })
+}
+
+test "calcium that a float holds too coarsely gives no index" with scenarios {
+  with_tool(() => {
+    expect run_with("0.0004", "4e-323") == CommandResult { exit_code: 3, stderr: beyond_precision }
+  })
+}
+
 test "lost output exits with 4" with scenarios {
   with_tool(() => {
     process = start_command("water.json")
