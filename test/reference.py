@@ -11,9 +11,9 @@ import random
 import re
 import subprocess
 import sys
-from decimal import Decimal, getcontext
+from decimal import MAX_EMAX, MIN_EMIN, Context, Decimal, setcontext
 
-getcontext().prec = 60
+setcontext(Context(prec=60, Emin=MIN_EMIN, Emax=MAX_EMAX))
 TEN = Decimal(10)
 TARGET_TOLERANCE = Decimal("1e-6")
 CHARGE_TOLERANCE = Decimal("1e-10")
@@ -147,15 +147,18 @@ def printed_doses(model, output):
     return doses
 
 
-def check_doses(model, output):
-    doses = printed_doses(model, output)
-    lime, acid = doses["Lime"], doses["Acid"]
+def check_targets_reached(model, lime, acid):
     assert lime >= 0 and acid >= 0
     ph, index = model.forward(lime, acid)
     assert abs(ph - model.target["ph"]) <= TARGET_TOLERANCE, ph
     assert abs(index - model.target["saturation_index"]) <= TARGET_TOLERANCE, index
     assert abs(model.net_charge(model.target["ph"], lime, acid)) <= CHARGE_TOLERANCE
-    check_treated_water(model, output, lime, acid)
+
+
+def check_doses(model, output):
+    doses = printed_doses(model, output)
+    check_targets_reached(model, doses["Lime"], doses["Acid"])
+    check_treated_water(model, output, doses["Lime"], doses["Acid"])
 
 
 def check_treated_water(model, output, lime, acid):
@@ -226,6 +229,31 @@ def check(problem):
         return " and ".join(check_refusal(model, answer))
     except AssertionError:
         print(text[:2000], run.stdout, run.stderr, sep="\n")
+        raise
+
+
+def check_never_wrong(problem):
+    """Returns true if the program answered. Either way, all that it printed has to be right."""
+    text = json.dumps(problem)
+    run = run_program(text)
+    try:
+        model = Model(text)
+        if run.stdout:
+            index = model.index(model.analysis["ph"], 0)
+            assert abs(number_after("Saturation index", run.stdout) - index) <= TARGET_TOLERANCE
+            imbalance = number_after("Charge imbalance", run.stdout)
+            assert abs(imbalance - model.imbalance) <= abs(model.imbalance) / 10**6
+        if run.returncode == 0:
+            doses = number_after("Lime", run.stdout), number_after("Acid", run.stdout)
+            check_targets_reached(model, *doses)
+        elif run.returncode == 1:
+            obstacles = re.findall(r"(\w+) is an obstacle", run.stdout)
+            assert obstacles == [name for name, dose in model.needed().items() if dose < 0]
+        else:
+            assert run.returncode == 3
+        return run.returncode != 3
+    except AssertionError:
+        print(text, run.stdout, run.stderr, sep="\n")
         raise
 
 
@@ -309,6 +337,40 @@ def on_target_with_absurd_constants():
     return problem
 
 
+def rescaled(power):
+    """Returns water with a coefficient times 10**power, and constants that make up for it."""
+    problem = plant_water()
+    name, shifts = random.choice([
+        ("hydrogen", {"pk1": -1, "pk2": -1, "pkw": -1}),
+        ("hydroxide", {"pkw": -1}),
+        ("carbonic_acid", {"pk1": 1}),
+        ("bicarbonate", {"pk1": -1, "pk2": 1}),
+        ("carbonate", {"pk2": -1, "pksp": -1}),
+        ("calcium", {"pksp": -1}),
+    ])
+    problem["activity_coefficients"][name] *= 10**power
+    for constant, sign in shifts.items():
+        problem["constants"][constant] += sign * power
+    if name == "hydrogen":
+        problem["analysis"]["ph"] -= power
+        problem["target"]["ph"] -= power
+    return problem
+
+
+def with_shifted_index(shift):
+    """Returns water whose pKsp and target index are both moved, which leaves its doses alone."""
+    problem = plant_water()
+    problem["constants"]["pksp"] += shift
+    problem["target"]["saturation_index"] += shift
+    return problem
+
+
+def with_trace(amount):
+    problem = plant_water()
+    problem["analysis"][random.choice(["calcium_mol_per_l", "total_carbonate_mol_per_l"])] = amount
+    return problem
+
+
 def extreme_water():
     problem = plant_water()
     problem["analysis"].update(
@@ -342,6 +404,16 @@ def main():
     for _ in range(count):
         text = json.dumps(on_target_with_absurd_constants())
         assert run_program(text).returncode in {0, 3}, text
+
+    # Out to the ends of a float's range, an answer is right or isn't given. Well inside, it's given.
+    for _ in range(count // 3):
+        sign = random.choice([-1, 1])
+        assert check_never_wrong(rescaled(random.uniform(-280, 280)))
+        check_never_wrong(rescaled(random.uniform(-322, -300)))
+        check_never_wrong(rescaled(random.uniform(300, 308)))
+        assert check_never_wrong(with_shifted_index(sign * magnitude(0, 5)))
+        check_never_wrong(with_shifted_index(sign * magnitude(5, 17)))
+        check_never_wrong(with_trace(magnitude(-323, -290)))
 
     # Absurd water never gets a wrong answer, and only goes without one if floats can't give it.
     for absurd_water in extreme_water, barely_solvable:
