@@ -31,7 +31,8 @@
   carbonates, H+ and OH- both before and after.
 - If floats can't confirm the doses, a refusal or the analyzed water's index, the program exits with
   3, and blames no chemical. Thousands of eq/L of any ion, even the inert one, are too much to
-  confirm doses in.
+  confirm doses in. A pKsp beyond about a million, or a coefficient or calcium that's above 0 and
+  below 2.2e-308, is too coarse in a float to confirm an index. A number below 2.5e-324 is read as 0.
 - The imbalance is positive minus negative charge, and its percentage is of their sum. It's reported
   with a refusal too, and is never a reason to refuse. One within 1e-14 of that sum is rounding, so
   it's reported as 0, with no inert ion.

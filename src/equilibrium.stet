@@ -45,16 +45,22 @@ pub data Equilibria {
   log_scale: F64,  // The logarithms behind these, added without signs. It scales their rounding.
 }
 
+// A float holds a logarithm of this size to 1e-10, which leaves the index sure to its six decimals.
+const max_log_scale = 1e6
+
 pub fn Equilibria.new(constants: Constants, gamma: Coefficients) -> Equilibria {
   pks = [constants.pk1, constants.pk2, constants.pkw, constants.pksp]
   gammas = [gamma.hydroxide, gamma.carbonic_acid, gamma.bicarbonate, gamma.carbonate, gamma.calcium]
+  log_scale = pks.sum(pk => pk.abs()) + gammas.sum(each => full_precision(each).log10().abs())
+  if log_scale > max_log_scale { fail BeyondPrecision {} }
+
   Equilibria {
     k1: antilog(gamma.carbonic_acid.log10() - gamma.bicarbonate.log10() - constants.pk1),
     k2: antilog(gamma.bicarbonate.log10() - gamma.carbonate.log10() - constants.pk2),
     kw: antilog(-gamma.hydroxide.log10() - constants.pkw),
     log_ksp: -gamma.calcium.log10() - gamma.carbonate.log10() - constants.pksp,
     hydrogen_coefficient: full_precision(gamma.hydrogen),
-    log_scale: pks.sum(pk => pk.abs()) + gammas.sum(each => each.log10().abs()),
+    log_scale,
   }
 }
 

@@ -180,8 +180,11 @@ pub fn RawWater.new(equilibria: Equilibria, analysis: Analysis) -> RawWater {
 
   var water = Water(equilibria, totals, antilog(-analysis.ph))
 
-  // If CO3-- underflowed, the index would be wrong, or read as if the water had no carbonate.
-  if totals.calcium > 0.0 and totals.carbonate > 0.0 { _ = full_precision(water.species.carbonate) }
+  // If Ca++ or CO3-- underflowed, the index would be wrong, or read as if the water had none.
+  if totals.calcium > 0.0 and totals.carbonate > 0.0 {
+    _ = full_precision(totals.calcium)
+    _ = full_precision(water.species.carbonate)
+  }
 
   analyzed = water.charges()
   if not analyzed.gross().is_finite() { fail BeyondPrecision {} }
