@@ -87,6 +87,15 @@ test "a refusal doesn't name lime when it takes exactly none" with scenarios {
   })
 }
 
+test "a refusal leaves out a mass that's too large for a float" with scenarios {
+  with_tool(() => {
+    run = run_with("0.0004", "1e305")
+    expect run.exit_code == 1
+    expect run.stdout.contains("Lime is an obstacle: it would take -9.9999999999999994e+304 mol/L.")
+    expect run.stdout.contains("Acid is an obstacle: it would take -1.9999999999999999e+305 eq/L.")
+  })
+}
+
 test "a refusal names missing carbonate" with scenarios {
   with_tool(() => {
     run = run_with("0.0012", "0")
