@@ -1,7 +1,7 @@
 import ./analysis { Analysis, Ion }
 import ./dosing { Target }
-import ./equilibrium { Constants, Equilibria }
-import ./samples { constants, ideal_coefficients }
+import ./equilibrium { BeyondPrecision, Constants, Equilibria }
+import ./samples { Step, between, constants, ideal_coefficients, magnitude }
 
 // At pH 7, these make H+ equal OH-, and split carbonate 1 : 10 : 1, for 1 equivalent a mole.
 fn round_equilibria() -> Equilibria {
@@ -51,6 +51,23 @@ test "only a chemical whose dose is below 0 is blamed" {
   expect text.contains("Lime is an obstacle") == blames_lime
   expect text.contains("Acid is an obstacle") == blames_acid
   expect text.contains("Taking that lime out") == (blames_lime and blames_acid)
+}
+
+test "every figure in the report is finite, however large or small the amounts" (
+  calcium: Step,
+  carbonate: Step,
+  sodium: Step,
+  ph: Step,
+) {
+  amounts = [calcium, carbonate, sodium].map(step => magnitude(-307.0, 307.0, step))
+  target = Target { ph: between(-1.0, 15.0, ph), saturation_index: 0.0 }
+  raw = neutral_water(amounts[0], amounts[1], amounts[2], 0.0) catch BeyondPrecision(_) { return }
+  var report = analysis(raw)
+  report += outcome(dosing.solve(round_equilibria(), raw.water, target)) catch BeyondPrecision(_) {
+    ""
+  }
+
+  expect not report.lower_ascii().contains("inf") and not report.lower_ascii().contains("nan")
 }
 
 test fixed {
