@@ -39,5 +39,5 @@
 - Water with no carbonate is refused, with carbonate as the obstacle. Water with no calcium can be
   dosed, and its saturation index is shown as minus infinity.
 - Doses are of pure chemicals and don't change the water's volume. Any strong acid will do at the
-  dose in eq/L, and the mass is given for HCl.
+  dose in eq/L, and the mass is given for HCl. A mass that's too large for a float is left out.
 - There's no limit on pH, a concentration or a dose, so a dose may be more than would dissolve.

@@ -43,13 +43,18 @@ pub fn analysis(raw: RawWater) -> Text {
     """
 }
 
+// A mass can overflow where its dose doesn't, and the dose is then given alone.
+fn mass_text(mg_per_l: F64, formula: Str) -> Text {
+  if mg_per_l.is_finite() { " ({mg_per_l.to_fixed(3)} mg/L as {formula})" } else { "" }
+}
+
 // Doses have every digit, so that solving forward from the printed ones gives the same water.
 fn lime_text(lime: F64) -> Text {
-  "{scientific(lime, 16)} mol/L ({(lime * lime_mg_per_mol).to_fixed(3)} mg/L as Ca(OH)2)"
+  "{scientific(lime, 16)} mol/L{mass_text(lime * lime_mg_per_mol, "Ca(OH)2")}"
 }
 
 fn acid_text(acid: F64) -> Text {
-  "{scientific(acid, 16)} eq/L ({(acid * acid_mg_per_eq).to_fixed(3)} mg/L as HCl)"
+  "{scientific(acid, 16)} eq/L{mass_text(acid * acid_mg_per_eq, "HCl")}"
 }
 
 // These have enough digits for the chemist to check the balance of charge by hand.
