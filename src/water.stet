@@ -205,6 +205,17 @@ pub fn Water.dosed(self, equilibria: Equilibria, doses: Doses) -> Water {
   claim identical(result.totals.other_ions, @totals.other_ions)
   claim identical(result.totals.inert_ion, @totals.inert_ion)
 
+  // The pH, the species and the index all describe this one water.
+  claim any activity: F64 {
+    identical(result.ph, -activity.log10())
+      and identical(result.species, equilibria.species(@totals.carbonate, activity))
+  }
+
+  claim identical(
+    result.saturation_index,
+    equilibria.saturation_index(result.totals.calcium, result.species.carbonate),
+  )
+
   // The hydroxide of lime and the hydrogen of acid aren't totals. They follow from the balance.
   totals = Totals {
     ..@totals,
