@@ -47,6 +47,9 @@ fn run(options: Options) -> u8 {
     }
   }
 
+  // Once the solver has answered, only the printing can fail.
+  claim after dosing.solve(_, _, _) returned outcome { print("\n{report.outcome(outcome)}") called }
+
   // What follows it is the solver's answer, with an exit code of 0 for doses and 1 for a refusal.
   claim if succeeds {
     any dosing.solve(_, _, _) returned outcome {
@@ -68,6 +71,10 @@ fn run(options: Options) -> u8 {
 
 fn main() -> u8 {
   claim never panics
+
+  // An answer keeps its exit code, and a run that gives none never exits with 0 or 1.
+  claim every run(_) returned code { result == code }
+  claim if run called and result <= 1 { run returned _ }
 
   options = cli.read<Options>("limedose") catch e { return cli.report(e) }
   run(options) catch e {
