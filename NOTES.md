@@ -5,10 +5,17 @@
 - **How closely must the targets be reproduced?** The spec gives a tolerance only for charge. We
   use 1e-6, in pH and in the saturation index.
 - **Is a target that's just out of reach refused?** Yes, even if doses of 0 would come within that
-  1e-6. So a target that's copied from the six decimals of the report may be refused for a trace.
+  1e-6. So about half of all waters are refused their own pH and index, copied from the six decimals
+  of the report, for "-0.000 mg/L". We could give doses of 0 instead, but the spec says to refuse.
 - **Which chemical is the obstacle when both doses would be negative?** We name both.
 - **Do the activity coefficients change with the doses?** The chemist supplies one set, so we use
   it for the water both before and after treatment.
+- **Should an impractical dose get a warning?** It gets none. For pH 6, the example's water is told
+  to take 28.6 g/L of lime, at which its activity coefficients would be far off.
+- **Should a likely slip in the input be rejected?** It isn't, since the spec sets no limits. Calcium
+  that's listed among the other ions only carries charge, so the doses are too high. Constants that
+  are given as K and not pK, or amounts in mmol/L, are solved as written, and only a large imbalance
+  may show it.
 - **Do ions form pairs, such as CaHCO3+ or CaSO4?** The spec names none, so we model none. The
   other ions and the acid's anion only carry charge.
 

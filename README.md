@@ -76,13 +76,13 @@ to change the ionic strength much, they'll be less accurate.
   making those is only tested.
 - Dosing adds the lime to the calcium and the acid to its anion, and leaves total carbonate, the
   other ions and the inert ion as they were.
-- The three carbonate species obey mass action and add up to the total, to 13 digits, for pH -1 to
-  15, total carbonate of 1e-15 to 100 mol/L, and constants of 1e-15 to 1 after correction for
-  activity. There H+ and OH- match the pH too, if hydrogen's coefficient is 0.01 to 100 and water's
-  constant is 1e-20 to 1.
+- Before and after treatment, the three carbonate species obey mass action and add up to the total,
+  to 13 digits, for pH -1 to 15, total carbonate of 1e-15 to 100 mol/L, and constants of 1e-15 to 1
+  after correction for activity. There H+ and OH- match the pH too, if hydrogen's coefficient is
+  0.01 to 100 and water's constant is 1e-20 to 1.
 - The command solves the problem that it parsed, and prints the analysis before it tries. If the
   solver answers and the output can be written, the report ends with that answer, and the exit code
-  is 0 for doses and 1 for a refusal.
+  is 0 for doses and 1 for a refusal. A problem that gets no answer never exits with 0 or 1.
 - The solver always ends, and the program never panics.
 
 **Checked on every run,** and proved not to be skipped. If a check fails, the program exits with 3.
@@ -102,10 +102,11 @@ acid lowers the net charge.
 - That the correction for activity, the pH scale, the saturation index and the formulas for the
   doses are right. test/reference.py compares every figure in the report, and each obstacle, with a
   separate model in 60-digit arithmetic.
-- That reachable targets are never refused, even those that take doses as small as rounding. The
-  checks' allowances for rounding are estimates, and not proved bounds.
+- That reachable targets are never refused, even those that take doses as small as rounding.
+- That the checks allow for rounding, so that numbers too extreme for a float get no answer and not
+  a wrong one. The allowances are estimates, and not proved bounds.
 - That the program doesn't give up needlessly. Ordinary water never exits with 3. For pH -1 to 15
   and realistic constants, the model accepts that exit only for reachable targets whose charges come
   to 5,000 eq/L or more, or to ten million times the water's buffer capacity.
 - Reading the input, formatting the numbers, the words that name an obstacle, the rest of the
-  report's wording, and exit codes 2 to 4.
+  report's wording, and which of exit codes 2 to 4 an error gets.
