@@ -12,10 +12,10 @@
   it for the water both before and after treatment.
 - **Should an impractical dose get a warning?** It gets none. For pH 6, the example's water is told
   to take 28.6 g/L of lime, at which its activity coefficients would be far off.
-- **Should a likely slip in the input be rejected?** It isn't, since the spec sets no limits. Calcium
-  that's listed among the other ions only carries charge, so the doses are too high. Constants that
-  are given as K and not pK, or amounts in mmol/L, are solved as written, and only a large imbalance
-  may show it.
+- **Should a likely slip in the input be rejected?** It isn't, since the spec sets no limits.
+  Calcium that's listed among the other ions only carries charge, so the doses are too high.
+  Constants that are given as K and not pK, or amounts in mmol/L, are solved as written, and only a
+  large imbalance may show it.
 - **Do ions form pairs, such as CaHCO3+ or CaSO4?** The spec names none, so we model none. The
   other ions and the acid's anion only carry charge.
 
@@ -39,7 +39,8 @@
 - If floats can't confirm the doses, a refusal or the analyzed water's index, the program exits with
   3, and blames no chemical. Thousands of eq/L of any ion, even the inert one, are too much to
   confirm doses in. A pKsp beyond about a million, or a coefficient or calcium that's above 0 and
-  below 2.2e-308, is too coarse in a float to confirm an index. A number below 2.5e-324 is read as 0.
+  below 2.2e-308, is too coarse in a float to confirm an index. A number below 2.5e-324 is read as
+  0.
 - The imbalance is positive minus negative charge, and its percentage is of their sum. It's reported
   with a refusal too, and is never a reason to refuse. One within 1e-14 of that sum is rounding, so
   it's reported as 0, with no inert ion.
