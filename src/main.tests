@@ -35,6 +35,44 @@ fn run_for_target(ph: F64, index: F64) -> CommandResult {
   run_with(`8.3, "saturation_index": 0.2`, "{ph}, \"saturation_index\": {index}")
 }
 
+const no_lime = "  Lime  0.0000000000000000e+00 mol/L (0.000 mg/L as Ca(OH)2)\n"
+const no_acid = "  Acid  0.0000000000000000e+00 eq/L (0.000 mg/L as HCl)\n"
+
+fn treated_section(ph: F64, index: F64) -> Text {
+  """
+
+    Treated water, solved forward from the doses
+      pH                {ph.to_fixed(6)}
+      Saturation index  {index.to_fixed(6)}
+
+    """
+}
+
+test "a water's own pH and index, copied from its report, take no doses" with scenarios {
+  with_tool(() => {
+    run = run_for_target(7.2, -1.147024)
+    expect run.exit_code == 0 and run.stderr == ""
+    expect run.stdout.starts_with(
+      "{analysis_section}\nDoses\n{no_lime}{no_acid}{treated_section(7.2, -1.147024)}"
+    )
+  })
+}
+
+// These are what 7e-05 mol/L of lime gives, and what 1e-04 eq/L of acid gives.
+test "what one chemical reaches, to six decimals, takes that chemical alone" with scenarios {
+  (ph, index, doses) = each(
+    (8.263884, 0.032066, "(5.187 mg/L as Ca(OH)2)\n{no_acid}"),
+    (6.925151, -1.464471, "(3.646 mg/L as HCl)\n"),
+  )
+
+  with_tool(() => {
+    run = run_for_target(ph, index)
+    expect run.exit_code == 0 and run.stderr == ""
+    expect run.stdout.contains(doses + treated_section(ph, index))
+    expect run.stdout.contains(no_lime) == (ph < 7.2)
+  })
+}
+
 fn refused_with(reasons: Str) -> CommandResult {
   stdout = "{analysis_section}\nNo doses can reach these targets.\n{reasons}\n"
   CommandResult { exit_code: 1, stdout }
@@ -69,6 +107,19 @@ test "a refusal names both chemicals" with scenarios {
         "  Lime is an obstacle: it would take -3.9170172876874673e-04 mol/L (-29.022 mg/L as Ca(OH)2).",
         "    The water already has more calcium than the targets allow.",
         "  Acid is an obstacle: it would take -9.9430454391412695e-04 eq/L (-36.253 mg/L as HCl).",
+        "    Taking that lime out would leave the pH too low, and acid only lowers it.",
+      ].join("\n")
+    )
+  })
+}
+
+test "an index that's 6e-6 below the water's own is refused" with scenarios {
+  with_tool(() => {
+    expect run_for_target(7.2, -1.14703) == refused_with(
+      [
+        "  Lime is an obstacle: it would take -5.5509594210686325e-09 mol/L (-0.000 mg/L as Ca(OH)2).",
+        "    The water already has more calcium than the targets allow.",
+        "  Acid is an obstacle: it would take -1.1101918842137265e-08 eq/L (-0.000 mg/L as HCl).",
         "    Taking that lime out would leave the pH too low, and acid only lowers it.",
       ].join("\n")
     )
