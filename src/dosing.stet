@@ -74,6 +74,16 @@ fn is_fair_refusal(equilibria: Equilibria, raw: Water, target: Target, needed: D
     and (needed.acid >= 0.0 or is_acid_an_obstacle(equilibria, raw, target, ample))
 }
 
+// At this pH, the index is too high with no lime, or with no acid even too much calcium can't hold
+// the pH up.
+spec fn has_obstacle(equilibria: Equilibria, raw: Water, ph: F64, index: F64) -> Bool
+    fails BeyondPrecision {
+  raw.trial(equilibria, ph, raw.totals.calcium).saturation_index > index or any calcium: F64 {
+    raw.trial(equilibria, ph, calcium).saturation_index > index
+      and raw.trial(equilibria, ph, calcium).net_charge < 0.0
+  }
+}
+
 pub fn solve(equilibria: Equilibria, raw: Water, target: Target) -> Outcome {
   claim terminates
 
@@ -116,6 +126,20 @@ pub fn solve(equilibria: Equilibria, raw: Water, target: Target) -> Outcome {
     any calcium: F64 {
       raw.trial(equilibria, target.ph, calcium).saturation_index > target.saturation_index
         and raw.trial(equilibria, target.ph, calcium).net_charge < 0.0
+    }
+  }
+
+  // Water that's already within 5e-7 of both targets is never blamed on a chemical.
+  spec is_on_target = (raw.ph - target.ph).abs() <= 5e-7
+    and (raw.saturation_index - target.saturation_index).abs() <= 5e-7
+  claim if succeeds and is_on_target { result is not :negative_dose(_) }
+
+  // A lower pH and a higher index are easier to reach. A refusal stands even if both targets are
+  // eased by 5e-7 or more.
+  claim if succeeds and result is :negative_dose(_) {
+    any ease: F64 {
+      ease >= 5e-7
+        and has_obstacle(equilibria, raw, target.ph - ease, target.saturation_index + ease)
     }
   }
 

@@ -29,6 +29,56 @@ test "whatever some doses reach is never refused, and gives those doses back" (
   expect plan.treated.saturation_index.is_near(goal.saturation_index, 1e-8)
 }
 
+// A fifth of the generated offsets are at one end or the other.
+fn offset_at(step: Step) -> F64 { between(-6.25e-7, 6.25e-7, step).clamp(-5e-7, 5e-7) }
+
+// No doses, lime alone and acid alone give the edge of what can be reached.
+type Edge = untreated | lime(Step) | acid(Step)
+
+fn Edge.doses(self) -> Doses {
+  match self {
+    :untreated => Doses { lime: 0.0, acid: 0.0 }
+    :lime(step) => Doses { lime: magnitude(-14.0, -1.0, step), acid: 0.0 }
+    :acid(step) => Doses { lime: 0.0, acid: magnitude(-14.0, -1.0, step) }
+  }
+}
+
+test "targets within 5e-7 of what some doses reach get doses" (
+  sample: Sample,
+  edge: Edge,
+  ph: Step,
+  index: Step,
+) {
+  water = water_of(sample.analysis())
+  goal = water.dosed(equilibria(), edge.doses())
+  target = Target {
+    ph: goal.ph + offset_at(ph),
+    saturation_index: goal.saturation_index + offset_at(index),
+  }
+
+  :reached(plan) = solve(equilibria(), water, target) else panic("it was refused")
+  expect plan.treated.ph.is_near(target.ph, 1e-6)
+  expect plan.treated.saturation_index.is_near(target.saturation_index, 1e-6)
+
+  exact = needed_doses(equilibria(), water, target)
+  if exact.lime >= 0.0 and exact.acid >= 0.0 {
+    expect plan.doses == exact
+  } else if edge is :untreated {
+    expect plan.doses == Doses { lime: 0.0, acid: 0.0 }
+  }
+}
+
+test "targets more than 1e-6 beyond what any doses reach are refused" (
+  sample: Sample,
+  edge: Edge,
+  step: Step,
+) {
+  goal = water_of(sample.analysis()).dosed(equilibria(), edge.doses())
+  gap = 1e-6 + magnitude(-12.0, 0.0, step)
+  expect outcome_for(sample.analysis(), goal.ph + gap, goal.saturation_index - gap)
+    is :negative_dose(_)
+}
+
 test "salty water isn't refused the pH that solving forward gives it" {
   analysis = Sample { ph: 229, calcium: 0, carbonate: 0, sodium: 0, sulfate: 750 }.analysis()
   goal = water_of(analysis).dosed(equilibria(), Doses { lime: 0.0, acid: 0.0 })

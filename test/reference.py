@@ -16,12 +16,14 @@ from decimal import MAX_EMAX, MIN_EMIN, Context, Decimal, setcontext
 setcontext(Context(prec=60, Emin=MIN_EMIN, Emax=MAX_EMAX))
 TEN = Decimal(10)
 TARGET_TOLERANCE = Decimal("1e-6")
+REACH = Decimal("5e-7")  # Targets that some doses come this close to are never refused.
 CHARGE_TOLERANCE = Decimal("1e-10")
 ROUNDING = Decimal("1e-13")  # of the amounts that a figure is worked out from
 
 # The molar masses of Ca(OH)2 and HCl in mg, to the nearest one, from the atomic weights.
 H, O, CL, CA = map(Decimal, ["1007.94", "15999.4", "35453", "40078"])
 MOLAR_MASS = {"Lime": round(CA + 2 * (O + H)), "Acid": round(H + CL)}
+DOSE_LINE = r"^  (Lime|Acid) .* (\S+) \w+/L \((\S+) mg/L"
 
 
 class Model:
@@ -93,12 +95,24 @@ class Model:
             low, high = (ph, high) if self.net_charge(ph, lime, acid) > 0 else (low, ph)
         return ph, self.index(ph, lime)
 
-    def needed(self):
-        """Returns the doses that reach the targets, which may be negative."""
-        ph = self.target["ph"]
-        calcium = TEN ** self.target["saturation_index"] / self.saturation_ratio_per_calcium(ph)
+    def needed(self, ph_offset=0, index_offset=0):
+        """Returns the doses that reach the targets exactly, which may be negative."""
+        ph, index = self.target["ph"] + ph_offset, self.target["saturation_index"] + index_offset
+        calcium = TEN**index / self.saturation_ratio_per_calcium(ph)
         lime = calcium - self.analysis["calcium_mol_per_l"]
         return {"Lime": lime, "Acid": self.net_charge(ph, lime, 0)}
+
+    def is_exactly_reachable(self):
+        return min(self.needed().values()) >= 0
+
+    def is_within_reach(self):
+        offsets = [-REACH, 0, REACH]
+        return any(min(self.needed(a, b).values()) >= 0 for a in offsets for b in offsets)
+
+    def is_on_target(self):
+        ph, index = self.analysis["ph"], self.index(self.analysis["ph"], 0)
+        misses = ph - self.target["ph"], index - self.target["saturation_index"]
+        return max(map(abs, misses)) <= REACH
 
 
 def number_after(label, output):
@@ -140,7 +154,7 @@ def printed_doses(model, output):
     error = {"Lime": share * calcium, "Acid": share * charges}
 
     doses = {}
-    for name, dose, mass in re.findall(r"^  (Lime|Acid) .* (\S+) \w+/L \((\S+) mg/L", output, re.M):
+    for name, dose, mass in re.findall(DOSE_LINE, output, re.M):
         doses[name] = Decimal(dose)
         check_digits(doses[name], needed[name], error[name])
         check_digits(Decimal(mass), needed[name] * MOLAR_MASS[name], error[name] * MOLAR_MASS[name])
@@ -152,11 +166,24 @@ def check_targets_reached(model, lime, acid):
     ph, index = model.forward(lime, acid)
     assert abs(ph - model.target["ph"]) <= TARGET_TOLERANCE, ph
     assert abs(index - model.target["saturation_index"]) <= TARGET_TOLERANCE, index
-    assert abs(model.net_charge(model.target["ph"], lime, acid)) <= CHARGE_TOLERANCE
+    if model.is_exactly_reachable():
+        assert abs(model.net_charge(model.target["ph"], lime, acid)) <= CHARGE_TOLERANCE
+
+
+def printed_nearest_doses(model, output):
+    """Returns the doses for targets that none meet exactly, after checking their masses."""
+    doses = {}
+    for name, dose, mass in re.findall(DOSE_LINE, output, re.M):
+        doses[name] = Decimal(dose)
+        exact_mass = doses[name] * MOLAR_MASS[name]
+        check_digits(Decimal(mass), exact_mass, ROUNDING * exact_mass)
+    assert (max if model.is_on_target() else min)(doses.values()) == 0
+    return doses
 
 
 def check_doses(model, output):
-    doses = printed_doses(model, output)
+    read_doses = printed_doses if model.is_exactly_reachable() else printed_nearest_doses
+    doses = read_doses(model, output)
     check_targets_reached(model, doses["Lime"], doses["Acid"])
     check_treated_water(model, output, doses["Lime"], doses["Acid"])
 
@@ -167,6 +194,9 @@ def check_treated_water(model, output, lime, acid):
     assert abs(ph - model.target["ph"]) <= TARGET_TOLERANCE, ph
     check_digits(number_after("pH", output), ph, 10 * ROUNDING)
     check_digits(number_after("Saturation index", output), model.index(ph, lime), 10 * ROUNDING)
+
+    rounding = 20 * ROUNDING * model.buffer(ph)  # That pH is only as sure as the digits of H+.
+    assert abs(model.net_charge(ph, lime, acid)) <= CHARGE_TOLERANCE + rounding
 
     ions = model.ions(ph, lime, acid)
     for label, (_, amount) in ions.items():
@@ -188,6 +218,7 @@ def check_refusal(model, output):
     if model.analysis["total_carbonate_mol_per_l"] == 0:
         assert re.findall(r"(\w+) is \w+ obstacle", output) == ["Carbonate"]
         return ["Carbonate"]
+    assert not model.is_within_reach()
     obstacles = re.findall(r"(\w+) is an obstacle", output)
     assert obstacles == [name for name, dose in model.needed().items() if dose < 0]
     assert obstacles == list(printed_doses(model, output))
@@ -247,6 +278,7 @@ def check_never_wrong(problem):
             doses = number_after("Lime", run.stdout), number_after("Acid", run.stdout)
             check_targets_reached(model, *doses)
         elif run.returncode == 1:
+            assert not model.is_within_reach()
             obstacles = re.findall(r"(\w+) is an obstacle", run.stdout)
             assert obstacles == [name for name, dose in model.needed().items() if dose < 0]
         else:
@@ -313,6 +345,16 @@ def barely_reachable():
     ph = float(ph + Decimal("1.99") * lime / model.buffer(ph))
     problem["target"] = {"ph": ph, "saturation_index": float(model.index(Decimal(repr(ph)), lime))}
     return problem if min(Model(json.dumps(problem)).needed().values()) >= 0 else barely_reachable()
+
+
+def copied_from_report(problem):
+    """Returns targets that take no doses or one chemical, rounded to six decimals."""
+    dose = Decimal(magnitude(-12, -2))
+    has_calcium = problem["analysis"]["calcium_mol_per_l"] > 0
+    doses = [(dose, 0), (0, dose), (0, 0)] if has_calcium else [(dose, 0)]
+    ph, index = Model(json.dumps(problem)).forward(*random.choice(doses))
+    problem["target"] = {"ph": float(round(ph, 6)), "saturation_index": float(round(index, 6))}
+    return problem
 
 
 def barely_solvable():
@@ -396,9 +438,11 @@ def main():
         assert check(balanced_water()) != "beyond precision"
         assert check(water_without("calcium_mol_per_l")) in {"reached", "Acid"}
         assert check(water_without("total_carbonate_mol_per_l")) == "Carbonate"
+        assert check(copied_from_report(water_without("calcium_mol_per_l"))) == "reached"
 
     for _ in range(count):
         assert check(barely_reachable()) == "reached"
+        assert check(copied_from_report(plant_water())) == "reached"
 
     # Where floats can't hold the constants well enough, it may give up, but it may not refuse.
     for _ in range(count):
