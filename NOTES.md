@@ -2,11 +2,6 @@
 
 ## Open questions about the spec
 
-- **How closely must the targets be reproduced?** The spec gives a tolerance only for charge. We
-  use 1e-6, in pH and in the saturation index.
-- **Is a target that's just out of reach refused?** Yes, even if doses of 0 would come within that
-  1e-6. So about half of all waters are refused their own pH and index, copied from the six decimals
-  of the report, for "-0.000 mg/L". We could give doses of 0 instead, but the spec says to refuse.
 - **Which chemical is the obstacle when both doses would be negative?** We name both.
 - **Do the activity coefficients change with the doses?** The chemist supplies one set, so we use
   it for the water both before and after treatment.
@@ -21,21 +16,24 @@
 
 ## Rules that must always hold
 
-1. The doses that I'm given, solved forward, bring my water to both of my targets.
+1. The doses that I'm given, solved forward, bring my water to within 1e-6 of both of my targets.
 2. Positive and negative charges in the treated water balance within 1e-10 eq/L.
-3. I'm never told to add a negative dose. If my targets would take one, I'm refused and told which
-   chemical is the obstacle.
-4. I'm never told that targets can't be reached when they can.
+3. I'm never told to add a negative dose. If no doses of 0 or more come within 1e-6 of both targets,
+   I'm refused and told which chemical is the obstacle.
+4. I'm never refused targets that doses of 0 or more would meet within 5e-7.
 5. An imbalance in my analysis is reported and carried as an inert ion. It never changes my pH or
    my doses.
 6. Treatment adds only what's dosed: no carbonate comes or goes, and calcium rises by just the lime.
 
 ## Other rules
 
-- A dose within 1e-13 of the amounts that it's the difference of is rounding, and counts as 0. So
-  water that's already on target gets no doses, and isn't refused. For lime, those amounts are the
-  calcium that the targets take. For acid, they're the charge of that calcium, and of the
-  carbonates, H+ and OH- both before and after.
+- If the doses that meet both targets exactly are 0 or more, they're the ones that are given.
+  Otherwise, water that's within 6e-7 of both gets exactly 0 of each. Other water gets the dose of
+  one chemical that comes closest, if that's within 6e-7 of both, and is refused if it isn't.
+- A refusal gives the doses that would meet the targets exactly, and names each that's negative.
+- A dose within 1e-13 of the amounts that it's the difference of is rounding, and counts as 0. For
+  lime, those amounts are the calcium that the targets take. For acid, they're the charge of that
+  calcium, and of the carbonates, H+ and OH- both before and after.
 - If floats can't confirm the doses, a refusal or the analyzed water's index, the program exits with
   3, and blames no chemical. Thousands of eq/L of any ion, even the inert one, are too much to
   confirm doses in. A pKsp beyond about a million, or a coefficient or calcium that's above 0 and

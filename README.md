@@ -54,7 +54,12 @@ one is an error.
 
 No gas escapes and no solid forms, so total carbonate is fixed, and the target pH sets each of its
 species. The target index then sets the calcium, and so the lime. The balance of charge sets the
-acid. That solution is the only one, so a negative dose in it means that no doses will do.
+acid. That's the only exact solution.
+
+If it has a negative dose, but some doses of 0 or more come within 5e-7 of both targets, you get
+those that come closest, which are of one chemical. Water that's already that close gets 0 of each.
+So targets that are copied from a report's six decimals aren't refused. Doses always meet both
+targets within 1e-6, and if none can, you're refused.
 
 Your activity coefficients are used both before and after treatment. If the doses are large enough
 to change the ionic strength much, they'll be less accurate.
@@ -64,6 +69,9 @@ to change the ionic strength much, they'll be less accurate.
 **Proved:**
 - The solver never gives a negative dose. When it refuses, a dose that it worked out is negative or
   the water has no carbonate.
+- If neither of the exact doses that it works out is negative, it gives no others. Otherwise, water
+  that's already within 5e-7 of both targets is never blamed on a chemical, and any doses that it's
+  given are exactly 0.
 - A refusal for a negative dose names each chemical whose dose is below 0, and not one whose dose is
   0 or more.
 - The inert ion cancels exactly the imbalance that's reported, and the report rightly calls it an
@@ -91,18 +99,19 @@ to change the ionic strength much, they'll be less accurate.
   ion that was reported, must balance within 1e-10 eq/L.
 - Before lime or acid is blamed, the program tries the water at the target pH. For lime, the index
   must be too high with none added. For acid, there must be too little positive charge with none
-  added, even with more calcium than the index allows.
+  added, even with more calcium than the index allows. One of the two must also hold for a pH that's
+  lower and an index that's higher, each by at least 5e-7.
 
 The proofs stop at logarithms and powers. The checks use the solver's own formulas for the species
 and the index, so a mistake in those would pass them. That a refusal's check rules out all doses
-also rests on an argument, which isn't proved: more calcium raises the index and the net charge, and
-acid lowers the net charge.
+also rests on an argument, which isn't proved: more calcium raises the index and the net charge, acid
+lowers the net charge, and a higher pH raises the index and lowers the net charge.
 
 **Only tested:**
 - That the correction for activity, the pH scale, the saturation index and the formulas for the
   doses are right. test/reference.py compares every figure in the report, and each obstacle, with a
   separate model in 60-digit arithmetic.
-- That reachable targets are never refused, even those that take doses as small as rounding.
+- That targets get doses whenever some come within 5e-7 of both, and that the search finds those.
 - That the checks allow for rounding, so that numbers too extreme for a float get no answer and not
   a wrong one. The allowances are estimates, and not proved bounds.
 - That the program doesn't give up needlessly. Ordinary water never exits with 3. For pH -1 to 15

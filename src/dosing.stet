@@ -1,16 +1,27 @@
 // Finds the doses that reach the targets, or the reason why none can.
 //
-// No search is needed. Total carbonate is fixed, so the target pH sets every carbonate species. The
-// target saturation index then sets the calcium, which only lime supplies, and the balance of
-// charge sets the acid. That's the only solution, so if it has a negative dose, no doses will do.
+// Total carbonate is fixed, so the target pH sets every carbonate species. The target saturation
+// index then sets the calcium, which only lime supplies, and the balance of charge sets the acid.
+// That's the only exact solution. If it has a negative dose, other doses may still come close
+// enough, as they do for targets that were rounded to six decimals.
 import ./equilibrium { BeyondPrecision, Equilibria, Finite, antilog }
-import ./water { Doses, Water }
+import ./water { Doses, Totals, Water, bisect }
 
 pub const charge_tolerance = 1e-10  // This is in eq/L, and comes from the spec.
 pub const target_tolerance = 1e-6   // This is for both pH and the saturation index.
 
+// Targets that some doses come this close to aren't refused. The rule is 5e-7, and the rest is
+// room for rounding.
+const reach = 6e-7
+
 // A dose is a difference of larger amounts. Below this fraction of them, it's only rounding.
 const rounding_fraction = 1e-13
+
+// How far the forward solution may be from the targets, for the exact doses and for any others.
+const exact_miss = target_tolerance / 2.0
+const near_miss = 7e-7
+
+const no_doses = Doses { lime: 0.0, acid: 0.0 }
 
 pub data Target { ph: Finite, saturation_index: Finite }
 
@@ -43,13 +54,49 @@ fn needed_doses(equilibria: Equilibria, raw: Water, target: Target) -> Doses {
   Doses { lime: without_rounding(lime, calcium), acid: without_rounding(excess, scale) }
 }
 
-// Half of the targets' tolerance is for the result, and half for the doubt in it. The saturation
-// index moves at most twice as far as the pH.
-fn meets(equilibria: Equilibria, treated: Water, target: Target) -> Bool {
-  treated.ph.is_near(target.ph, target_tolerance / 2.0)
-    and treated.saturation_index.is_near(target.saturation_index, target_tolerance / 2.0)
-    and treated.has_sure_ph(equilibria, target_tolerance / 4.0)
+fn is_within(water: Water, target: Target, miss: F64) -> Bool {
+  water.ph.is_near(target.ph, miss)
+    and water.saturation_index.is_near(target.saturation_index, miss)
+}
+
+// How far the doses leave the pH and the index above their targets, added together.
+fn overshoot(equilibria: Equilibria, raw: Water, target: Target, doses: Doses) -> F64 {
+  treated = raw.dosed(equilibria, doses)
+  (treated.ph - target.ph) + (treated.saturation_index - target.saturation_index)
+}
+
+// Returns the doses that come closest to targets that none meet exactly. Those are of one chemical,
+// since adding the other and restoring the pH only raises the index, which is already too high. A
+// chemical moves the pH and the index the same way, so it's closest where their misses cancel.
+fn nearest_doses(equilibria: Equilibria, raw: Water, target: Target) -> Doses {
+  if overshoot(equilibria, raw, target, no_doses) < 0.0 {
+    lime = bisect(dose => overshoot(equilibria, raw, target, Doses { lime: dose, acid: 0.0 }) < 0.0)
+    Doses { lime, acid: 0.0 }
+  } else {
+    acid = bisect(dose => overshoot(equilibria, raw, target, Doses { lime: 0.0, acid: dose }) > 0.0)
+    Doses { lime: 0.0, acid }
+  }
+}
+
+// The result may use `miss` of the targets' tolerance, and the rest is for the doubt in it. The
+// saturation index moves at most twice as far as the pH.
+fn meets(equilibria: Equilibria, treated: Water, target: Target, miss: F64) -> Bool {
+  is_within(treated, target, miss)
+    and treated.has_sure_ph(equilibria, (target_tolerance - miss) / 2.0)
     and treated.is_in_balance(charge_tolerance)
+}
+
+// The forward solution knows nothing of the targets, so it's a real check of the doses.
+fn checked_plan(
+  equilibria: Equilibria,
+  raw: Water,
+  target: Target,
+  doses: Doses,
+  miss: F64,
+) -> Plan {
+  treated = raw.dosed(equilibria, doses)
+  if not meets(equilibria, treated, target, miss) { fail BeyondPrecision {} }
+  Plan { doses, treated }
 }
 
 // At the target pH, the water's own calcium already overshoots the index, and lime only adds more.
@@ -64,24 +111,28 @@ fn is_acid_an_obstacle(equilibria: Equilibria, raw: Water, target: Target, calci
   trial.surely_overshoots(target.saturation_index) and trial.is_surely_negative()
 }
 
+// Any calcium that passes that test will do. This has enough to spare to cover half of the acid.
+fn ample_calcium(equilibria: Equilibria, raw: Water, target: Target, needed: Doses) -> F64 {
+  species = equilibria.species(raw.totals.carbonate, antilog(-target.ph))
+  equilibria.calcium_for(target.saturation_index, species.carbonate) - needed.acid / 4.0
+}
+
 // Checks a refusal by working forward, so that a slip in `needed_doses` can't blame a chemical.
 fn is_fair_refusal(equilibria: Equilibria, raw: Water, target: Target, needed: Doses) -> Bool {
-  // Any calcium that passes the test will do. This has enough to spare to cover half of the acid.
-  species = equilibria.species(raw.totals.carbonate, antilog(-target.ph))
-  ample = equilibria.calcium_for(target.saturation_index, species.carbonate) - needed.acid / 4.0
-
+  ample = ample_calcium(equilibria, raw, target, needed)
   (needed.lime >= 0.0 or is_lime_an_obstacle(equilibria, raw, target))
     and (needed.acid >= 0.0 or is_acid_an_obstacle(equilibria, raw, target, ample))
 }
 
-// At this pH, the index is too high with no lime, or with no acid even too much calcium can't hold
-// the pH up.
-spec fn has_obstacle(equilibria: Equilibria, raw: Water, ph: F64, index: F64) -> Bool
-    fails BeyondPrecision {
-  raw.trial(equilibria, ph, raw.totals.calcium).saturation_index > index or any calcium: F64 {
-    raw.trial(equilibria, ph, calcium).saturation_index > index
-      and raw.trial(equilibria, ph, calcium).net_charge < 0.0
-  }
+// Both doses rise with the index and fall with the pH. So if the lowest pH and the highest index
+// that are close enough still take a negative dose, all the rest do.
+fn is_out_of_reach(equilibria: Equilibria, raw: Water, target: Target) -> Bool {
+  ph = Finite.of(target.ph - reach) else fail BeyondPrecision {}
+  saturation_index = Finite.of(target.saturation_index + reach) else fail BeyondPrecision {}
+  easiest = Target { ph, saturation_index }
+  ample = ample_calcium(equilibria, raw, easiest, needed_doses(equilibria, raw, easiest))
+  is_lime_an_obstacle(equilibria, raw, easiest)
+    or is_acid_an_obstacle(equilibria, raw, easiest, ample)
 }
 
 pub fn solve(equilibria: Equilibria, raw: Water, target: Target) -> Outcome {
@@ -103,8 +154,10 @@ pub fn solve(equilibria: Equilibria, raw: Water, target: Target) -> Outcome {
   // It's also in balance if its ions are added up one by one, without the solver's own sums.
   claim if succeeds and result is :reached(plan) { plan.treated.net_charge().abs() <= 1e-10 }
 
-  // Whether they're given or refused, the doses are the ones that were worked out.
-  claim if succeeds and result is :reached(plan) {
+  // If the exact doses can be added, they're the ones that are given. A refusal gives them too.
+  spec exact = needed_doses(equilibria, raw, target) catch _ { no_doses }
+  spec is_exact = exact.lime >= 0.0 and exact.acid >= 0.0
+  claim if succeeds and result is :reached(plan) and is_exact {
     identical(plan.doses, needed_doses(equilibria, raw, target))
   }
 
@@ -129,31 +182,46 @@ pub fn solve(equilibria: Equilibria, raw: Water, target: Target) -> Outcome {
     }
   }
 
-  // Water that's already within 5e-7 of both targets is never blamed on a chemical.
+  // Water that's already within 5e-7 of both targets is never blamed on a chemical, and gets no
+  // doses unless they're the exact ones.
   spec is_on_target = (raw.ph - target.ph).abs() <= 5e-7
     and (raw.saturation_index - target.saturation_index).abs() <= 5e-7
   claim if succeeds and is_on_target { result is not :negative_dose(_) }
+  claim if succeeds and result is :reached(plan) and is_on_target and not is_exact {
+    plan.doses.lime == 0.0 and plan.doses.acid == 0.0
+  }
 
   // A lower pH and a higher index are easier to reach. A refusal stands even if both targets are
-  // eased by 5e-7 or more.
+  // eased by 5e-7 or more: lime or acid is still an obstacle, as above.
   claim if succeeds and result is :negative_dose(_) {
     any ease: F64 {
-      ease >= 5e-7
-        and has_obstacle(equilibria, raw, target.ph - ease, target.saturation_index + ease)
+      ease >= 5e-7 and any calcium: F64 {
+        raw.trial(equilibria, target.ph - ease, calcium) returns trial
+          and trial.saturation_index > target.saturation_index + ease
+          and (identical(calcium, raw.totals.calcium) or trial.net_charge < 0.0)
+      }
     }
   }
 
   if raw.totals.carbonate == 0.0 { return :no_carbonate }
-  doses = needed_doses(equilibria, raw, target)
-  if doses.lime < 0.0 or doses.acid < 0.0 {
-    if not is_fair_refusal(equilibria, raw, target, doses) { fail BeyondPrecision {} }
-    return :negative_dose(needed: doses)
+  needed = needed_doses(equilibria, raw, target)
+  if needed.lime < 0.0 or needed.acid < 0.0 {
+    is_close_enough = is_within(raw, target, reach)
+    if not is_close_enough and is_out_of_reach(equilibria, raw, target) {
+      if not is_fair_refusal(equilibria, raw, target, needed) { fail BeyondPrecision {} }
+      return :negative_dose(needed)
+    }
+
+    doses = if is_close_enough {
+      no_doses
+    } else {
+      nearest_doses(equilibria, raw.without_bystanders(), target)
+    }
+
+    return :reached(checked_plan(equilibria, raw, target, doses, near_miss))
   }
 
-  // The forward solution knows nothing of the targets, so it's a real check of the doses.
-  treated = raw.dosed(equilibria, doses)
-  if not meets(equilibria, treated, target) { fail BeyondPrecision {} }
-  :reached(Plan { doses, treated })
+  :reached(checked_plan(equilibria, raw, target, needed, exact_miss))
 }
 
 // Two waters that differ only in their other ions and their imbalance need the same doses.
@@ -165,4 +233,21 @@ pub proof fn imbalance_never_changes_doses(equilibria: Equilibria, a: Water, b: 
     needed_doses(equilibria, a, to) catch _ { none },
     needed_doses(equilibria, b, to) catch _ { none },
   )
+}
+
+// So they're given the same doses, exact or not, and one isn't refused while the other is dosed.
+pub proof fn imbalance_never_changes_answer(
+  equilibria: Equilibria,
+  a: Water,
+  b: Water,
+  to: Target,
+) {
+  require identical(b, Water {
+    ..a,
+    totals: Totals { ..a.totals, other_ions: b.totals.other_ions, inert_ion: b.totals.inert_ion },
+  })
+
+  claim if solve(equilibria, a, to) returns :reached(x) and solve(equilibria, b, to) returns y {
+    y is :reached(plan) and identical(plan.doses, x.doses)
+  }
 }

@@ -146,10 +146,18 @@ test "both are obstacles for a higher pH with less calcium" {
   expect needed.lime < 0.0 and needed.acid < 0.0
 }
 
-test "a target just out of reach is refused, and isn't rounded into reach" {
+test "a target that's just over 1e-6 out of reach is refused, and isn't rounded into reach" {
   index = water_of(soft_water).saturation_index
-  expect outcome_for(soft_water, soft_water.ph, index - 1e-10) is :negative_dose(_)
-  expect outcome_for(soft_water, soft_water.ph + 1e-10, index) is :negative_dose(_)
+  (ph_gap, index_gap) = each((0.0, 3e-6), (3e-6, 0.0), (1.0001e-6, 1.0001e-6))
+  expect outcome_for(soft_water, soft_water.ph + ph_gap, index - index_gap) is :negative_dose(_)
+}
+
+test "a target that's out of reach by a trace takes no doses" {
+  index = water_of(soft_water).saturation_index
+  (ph_gap, index_gap) = each((0.0, 1e-10), (1e-10, 0.0), (5e-7, 5e-7))
+  :reached(plan) =
+    outcome_for(soft_water, soft_water.ph + ph_gap, index - index_gap) else panic("it was refused")
+  expect plan.doses == Doses { lime: 0.0, acid: 0.0 }
 }
 
 test "lime is rounding within 1e-13 of the calcium, and no further" {
@@ -187,22 +195,25 @@ test "water with no calcium can be dosed" {
 test "the check rejects water that misses a target or is out of balance" {
   water = water_of(soft_water)
   target = Target { ph: water.ph, saturation_index: water.saturation_index }
-  expect meets(equilibria(), water, target)
+  miss = each(exact_miss, near_miss)
+  expect meets(equilibria(), water, target, miss)
 
   sign = each(-1.0, 1.0)
-  expect not meets(equilibria(), Water { ..water, ph: water.ph + sign * 2e-6 }, target)
-  expect not meets(equilibria(), water, Target {
-    ..target,
-    saturation_index: water.saturation_index + sign * 2e-6,
-  })
+  expect not meets(equilibria(), Water { ..water, ph: water.ph + sign * 2e-6 }, target, miss)
+  expect not meets(
+    equilibria(),
+    water,
+    Target { ..target, saturation_index: water.saturation_index + sign * 2e-6 },
+    miss,
+  )
 
   var unbalanced = copy water
   unbalanced.totals.background_charge += sign * 2e-10
-  expect not meets(equilibria(), unbalanced, target)
+  expect not meets(equilibria(), unbalanced, target, miss)
 
   var wrong_inert_ion = copy water
   wrong_inert_ion.totals.inert_ion += sign * 2e-10
-  expect not meets(equilibria(), wrong_inert_ion, target)
+  expect not meets(equilibria(), wrong_inert_ion, target, miss)
 }
 
 test "the check rejects any refusal of targets that some doses reach" (
@@ -232,14 +243,21 @@ test "the check rejects a refusal that blames both chemicals when one is the obs
   expect not is_fair_refusal(equilibria(), water, target, both)
 }
 
-test "a dose that's negative by more than rounding is refused, and passes the check" (
+test "a dose that's negative by more than rounding passes the check, and is refused if it's far" (
   sample: Sample,
   shift: Step,
 ) {
   analysis = sample.analysis()
-  index = water_of(analysis).saturation_index - magnitude(-13.0, 0.0, shift)
-  :negative_dose(needed) = outcome_for(analysis, analysis.ph, index) else panic("it wasn't refused")
-  expect needed.lime < 0.0
+  water = water_of(analysis)
+  gap = magnitude(-13.0, 0.0, shift)
+  target = Target { ph: analysis.ph, saturation_index: water.saturation_index - gap }
+  needed = needed_doses(equilibria(), water, target)
+  expect needed.lime < 0.0 and is_fair_refusal(equilibria(), water, target, needed)
+
+  // Acid lowers the index at most twice as far as the pH, so no doses come within a third of this.
+  if gap > 3e-6 {
+    expect solve(equilibria(), water, target) == :negative_dose(needed)
+  }
 }
 
 // In 60 digits, neither dose is negative. But floats this large can't hold the index to 1e-13.
@@ -247,8 +265,9 @@ test "a dose that's only negative by rounding blames no chemical" {
   blurred = Equilibria(Constants { ..constants, pksp: 1028.48 }, coefficients)
   raw = RawWater(blurred, soft_water).water
   target = Target { ph: 7.2, saturation_index: 1018.8054218524726 }
-  expect needed_doses(blurred, raw, target).lime < 0.0
-  expect solve(blurred, raw, target) fails BeyondPrecision {}
+  needed = needed_doses(blurred, raw, target)
+  expect needed.lime < 0.0 and not is_fair_refusal(blurred, raw, target, needed)
+  expect solve(blurred, raw, target) is :reached(plan) and plan.doses == no_doses
 }
 
 test "the check doesn't trust an index or a charge that's within its doubt" {

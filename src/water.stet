@@ -58,6 +58,13 @@ fn Water.new(equilibria: Equilibria, totals: Totals, hydrogen_activity: F64) -> 
   }
 }
 
+// Leaves out the other ions and the inert ion, so that they can have no say in a search. Their net
+// charge stays, as the background, so doses give the same pH and index.
+pub fn Water.without_bystanders(self) -> Water {
+  other_ions = Charges { positive: 0.0, negative: 0.0 }
+  Water { ..self, totals: Totals { ..@totals, other_ions, inert_ion: 0.0 } }
+}
+
 // Each ion's charge times its amount. The other ions and the inert ion are already in equivalents.
 pub spec fn Water.net_charge(self) -> F64 {
   2.0 * @totals.calcium
@@ -279,23 +286,26 @@ pub fn Trial.surely_overshoots(self, saturation_index: F64) -> Bool {
 
 pub fn Trial.is_surely_negative(self) -> Bool { @net_charge < 0.0 and -@net_charge > @charge_doubt }
 
-// Net charge rises with the activity of hydrogen ions, so it crosses zero once. Positive floats are
-// in the same order as their bits, so bisecting the bits needs no guess or tolerance, and ends on
-// neighboring floats within 63 steps.
-fn balancing_activity(equilibria: Equilibria, carbonate: F64, fixed_charge: F64) -> F64 {
+// Returns the least positive float that isn't too small. Positive floats are in the same order as
+// their bits, so bisecting the bits needs no guess or tolerance, and ends on neighboring floats
+// within 63 steps.
+pub fn bisect(is_too_small: fn(F64) -> Bool) -> F64 {
+  claim result > 0.0
+
   var low = F64.smallest_normal().bits(), high = F64.max_value().bits()
   while high - low > 1 {
     decreases high - low
 
     middle = low + (high - low) / 2
-    if net_charge_at(equilibria, carbonate, fixed_charge, F64.from_bits(middle)) < 0.0 {
-      low = middle
-    } else {
-      high = middle
-    }
+    if is_too_small(F64.from_bits(middle)) { low = middle } else { high = middle }
   }
 
   F64.from_bits(high)
+}
+
+// Net charge rises with the activity of hydrogen ions, so it crosses zero once.
+fn balancing_activity(equilibria: Equilibria, carbonate: F64, fixed_charge: F64) -> F64 {
+  bisect(activity => net_charge_at(equilibria, carbonate, fixed_charge, activity) < 0.0)
 }
 
 // Returns true if the net charge changes sign within `margin` of this water's pH, by more than
