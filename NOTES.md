@@ -2,17 +2,8 @@
 
 ## Open questions about the spec
 
-- **Which chemical is the obstacle when both doses would be negative?** We name both.
-- **Do the activity coefficients change with the doses?** The chemist supplies one set, so we use
-  it for the water both before and after treatment.
-- **Should an impractical dose get a warning?** It gets none. For pH 6, the example's water is told
-  to take 28.6 g/L of lime, at which its activity coefficients would be far off.
-- **Should a likely slip in the input be rejected?** It isn't, since the spec sets no limits.
-  Calcium that's listed among the other ions only carries charge, so the doses are too high.
-  Constants that are given as K and not pK, or amounts in mmol/L, are solved as written, and only a
-  large imbalance may show it.
-- **Do ions form pairs, such as CaHCO3+ or CaSO4?** The spec names none, so we model none. The
-  other ions and the acid's anion only carry charge.
+- **Is it one warning for each doubtful field, or one for each kind?** We give one for each field,
+  so four constants below 1 get four lines, in the order that README.md lists the fields.
 
 ## Rules that must always hold
 
@@ -24,13 +15,18 @@
 5. An imbalance in my analysis is reported and carried as an inert ion. It never changes my pH or
    my doses.
 6. Treatment adds only what's dosed: no carbonate comes or goes, and calcium rises by just the lime.
+7. A warning never changes the report or the exit code, even if it can't be written.
 
 ## Other rules
 
 - If the doses that meet both targets exactly are 0 or more, they're the ones that are given.
   Otherwise, water that's within 6e-7 of both gets exactly 0 of each. Other water gets the dose of
   one chemical that comes closest, if that's within 6e-7 of both, and is refused if it isn't.
-- A refusal gives the doses that would meet the targets exactly, and names each that's negative.
+- A refusal gives the doses that would meet the targets exactly, and names each that's negative. If
+  both are, it names both chemicals.
+- The one set of activity coefficients is used both before and after treatment.
+- Ions form no pairs, such as CaHCO3+ or CaSO4. The other ions and the acid's anion only carry
+  charge.
 - A dose within 1e-13 of the amounts that it's the difference of is rounding, and counts as 0. For
   lime, those amounts are the calcium that the targets take. For acid, they're the charge of that
   calcium, and of the carbonates, H+ and OH- both before and after.
@@ -47,3 +43,12 @@
 - Doses are of pure chemicals and don't change the water's volume. Any strong acid will do at the
   dose in eq/L, and the mass is given for HCl. A mass that's too large for a float is left out.
 - There's no limit on pH, a concentration or a dose, so a dose may be more than would dissolve.
+- Doubtful numbers are solved as written, with a warning on standard error: calcium or carbonate
+  above 0.05 mol/L, a constant below 1, an activity coefficient above 2, an imbalance beyond 10%, and
+  a lime dose that's given above 0.002 mol/L. An imbalance that passes 10% by no more than 1e-14 of
+  the charges is rounding, and gets none.
+- With exit 3, the imbalance gets a warning only if the analysis could be worked out. With exit 4,
+  the lime gets none, since it wasn't given.
+- An other ion that's named calcium, Ca, bicarbonate, HCO3, carbonate or CO3, in any letter case, is
+  bad input. If there are several, the first is named.
+- Help that can't be written exits with the runtime's 101, and not with 4.
