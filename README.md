@@ -45,10 +45,14 @@ one is an error.
 | Section | Fields |
 |-|-|
 | `analysis` | `ph`, `calcium_mol_per_l`, `total_carbonate_mol_per_l` (CO2, H2CO3, HCO3- and CO3-- together, which isn't alkalinity) and `other_ions` |
-| each of `other_ions` | `name`, a whole signed `charge`, and `mol_per_l`. These only carry charge, whatever their names, so leave out calcium and the carbonates. The list may be empty |
+| each of `other_ions` | `name`, a whole signed `charge`, and `mol_per_l`. These only carry charge, so leave out calcium and the carbonates. The list may be empty |
 | `target` | `ph` and `saturation_index` |
 | `constants` | `pk1` and `pk2` of carbonic acid, `pkw` of water and `pksp` of calcium carbonate. Each is -log10 of the constant in activities, such as 8.48 |
 | `activity_coefficients` | `hydrogen`, `hydroxide`, `carbonic_acid`, `bicarbonate`, `carbonate` and `calcium`, each above 0 |
+
+An other ion named calcium, Ca, bicarbonate, HCO3, carbonate or CO3, in any letter case, is an
+error, whatever its amount. Only those whole names are caught: one named `Ca2+` or `HCO3-` is
+accepted, and only carries charge, so the doses will be wrong.
 
 ## Method
 
@@ -91,6 +95,7 @@ to change the ionic strength much, they'll be less accurate.
 - The command solves the problem that it parsed, and prints the analysis before it tries. If the
   solver answers and the output can be written, the report ends with that answer, and the exit code
   is 0 for doses and 1 for a refusal. A problem that gets no answer never exits with 0 or 1.
+- No input is accepted with an other ion that has one of the six names above.
 - The solver always ends, and the program never panics.
 
 **Checked on every run,** and proved not to be skipped. If a check fails, the program exits with 3.

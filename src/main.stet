@@ -81,6 +81,10 @@ fn main() -> u8 {
     match e {
       io.Error(cause) => io.report(exit_bad_input, "limedose: {cause}")
       json.Error(cause) => io.report(exit_bad_input, "limedose: invalid input: {cause}")
+      problem.MisplacedIon(ion) => io.report(
+        exit_bad_input,
+        "limedose: invalid input: take {ion.name} out of other_ions, since {ion.field} counts it",
+      )
       BeyondPrecision(_) => io.report(
         exit_beyond_precision,
         "limedose: the numbers are too extreme to solve accurately. Check the targets and units",

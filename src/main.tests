@@ -180,6 +180,17 @@ test "bad input exits with 2, and says what's wrong" with scenarios {
   })
 }
 
+test "calcium among the other ions exits with 2, and says where it goes" with scenarios {
+  with_tool(() => {
+    ion = `0.00015}, {"name": "Calcium", "charge": 2, "mol_per_l": 0.0004}`
+    input = example().replace("0.0004", "0").replace("0.00015}", ion)
+    expect run_command("-", input) == CommandResult {
+      exit_code: 2,
+      stderr: "limedose: invalid input: take Calcium out of other_ions, since calcium_mol_per_l counts it\n",
+    }
+  })
+}
+
 const beyond_precision =
   "limedose: the numbers are too extreme to solve accurately. Check the targets and units\n"
 

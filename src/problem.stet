@@ -13,4 +13,28 @@ pub data Problem {
 
 Problem is Json
 
-pub fn parse(input: [u8]) -> Problem { json.decode_strict<Problem>(input) }
+// An other ion that has a field of its own. Among the others, it would only carry charge.
+pub data MisplacedIon { name: Text, field: Text }
+
+table field_that_counts(lowercase_name: Str) -> Str? {
+  "calcium" or "ca" => "calcium_mol_per_l"
+  "bicarbonate" or "hco3" or "carbonate" or "co3" => "total_carbonate_mol_per_l"
+  else              => none
+}
+
+pub fn parse(input: [u8]) -> Problem {
+  claim if succeeds {
+    every ion in result.analysis.other_ions {
+      ion.name.lower_ascii() is not "calcium" | "ca" | "bicarbonate" | "hco3" | "carbonate" | "co3"
+    }
+  }
+
+  problem = json.decode_strict<Problem>(input)
+  for ion in problem.analysis.other_ions {
+    if field_that_counts(ion.name.lower_ascii()) is some(field) {
+      fail MisplacedIon { name: ion.name, field }
+    }
+  }
+
+  problem
+}

@@ -17,7 +17,7 @@ test "a value outside its range is rejected by name" {
     ("0.79", "0", "activity_coefficients.carbonate"),
   )
 
-  _ = parse(example.replace(good, bad)) catch e {
+  _ = parse(example.replace(good, bad)) catch json.Error(e) {
     expect e.path == path
     return
   }
@@ -28,6 +28,32 @@ test "a value outside its range is rejected by name" {
 test "a missing, unknown or repeated field is rejected" {
   replacement = each("", `"pkw": 14.0, "pk3": 1, `, `"pkw": 14.0, "pkw": 13.0, `)
   expect parse(example.replace(`"pkw": 14.0, `, replacement)) fails json.Error { .. }
+}
+
+test "an other ion that has its own field is rejected, in any letter case and amount" {
+  (listed, field) = each(
+    ("Calcium", "calcium_mol_per_l"),
+    ("Ca", "calcium_mol_per_l"),
+    ("biCarbonate", "total_carbonate_mol_per_l"),
+    ("HCo3", "total_carbonate_mol_per_l"),
+    ("Carbonate", "total_carbonate_mol_per_l"),
+    ("Co3", "total_carbonate_mol_per_l"),
+  )
+
+  name = each(listed.lower_ascii(), listed.upper_ascii(), "{listed}")
+  (replaced, amount) = each(("sodium", "0.0005"), ("sulfate", "0.00015"))
+  input = example.replace(replaced, name).replace(amount, each("0", "0.001"))
+  _ = parse(input) catch MisplacedIon(ion) {
+    expect ion == MisplacedIon { name, field }
+    return
+  }
+
+  panic("it was accepted")
+}
+
+test "only whole names are rejected" {
+  name = each("", "Ca2+", "Ca++", " Ca", "HCO3-", "cadmium", "calcium sulfate", "Co", "CO2")
+  expect parse(example.replace("sodium", name)).analysis.other_ions[0].name == name
 }
 
 test "a truncated file is rejected" {
