@@ -54,6 +54,18 @@ An other ion named calcium, Ca, bicarbonate, HCO3, carbonate or CO3, in any lett
 error, whatever its amount. Only those whole names are caught: one named `Ca2+` or `HCO3-` is
 accepted, and only carries charge, so the doses will be wrong.
 
+## Warnings
+
+Doubtful numbers are solved as written, with a line on standard error that begins
+`limedose: warning:` and says what to check. They come in this order, with one for each field:
+
+1. `calcium_mol_per_l` or `total_carbonate_mol_per_l` above 0.05, as if it were in mmol/L.
+2. A constant below 1, as if it were a K and not a pK.
+3. An activity coefficient above 2.
+
+A value exactly at its limit gets no warning, and nor does input that exits with 2. A warning never
+changes the report or the exit code, even if it can't be written.
+
 ## Method
 
 No gas escapes and no solid forms, so total carbonate is fixed, and the target pH sets each of its

@@ -7,6 +7,7 @@ import ./dosing
 import ./equilibrium { BeyondPrecision, Equilibria }
 import ./problem
 import ./report
+import ./warnings
 import ./water { RawWater }
 
 // Calculates the lime and acid doses that bring water to a target pH and saturation index.
@@ -26,6 +27,13 @@ type OutputLost { cause: io.Error }
 
 fn print(text: Str) {
   io.write_stdout(text) catch cause { fail OutputLost { cause } }
+}
+
+// This can't fail, so a warning that can't be written changes nothing else.
+fn warn(lines: [Text]) {
+  claim never uses Stdout
+
+  for line in lines { io.print_error("limedose: warning: {line}") }
 }
 
 fn run(options: Options) -> u8 {
@@ -60,6 +68,8 @@ fn run(options: Options) -> u8 {
   }
 
   given = problem.parse(io.reader_or_stdin(options.file.path()).read_all())
+  warn(warnings.about_input(given))
+
   equilibria = Equilibria(given.constants, given.activity_coefficients)
   raw = RawWater(equilibria, given.analysis)
   print(report.analysis(raw))

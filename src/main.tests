@@ -226,6 +226,53 @@ test "calcium that a float holds too coarsely gives no index" with scenarios {
   })
 }
 
+const calcium_warning =
+  "limedose: warning: calcium_mol_per_l is above 0.05. Check that it's in mol/L, and not mmol/L\n"
+
+const pk1_warning =
+  "limedose: warning: pk1 is below 1. Check that it's a pK, and not the K itself\n"
+
+test "a K that's typed for a pK is solved as written, with a warning" with scenarios {
+  with_tool(() => {
+    run = run_with("6.35", "4.47e-07")
+    expect run.exit_code == 0 and run.stderr == pk1_warning
+    expect run.stdout.contains("Lime  2.3008186203829804e-04 mol/L")
+    expect run.stdout.contains("Acid  4.4602694357867795e-04 eq/L")
+  })
+}
+
+test "amounts in mmol/L are refused as written, with a warning for each field" with scenarios {
+  with_tool(() => {
+    run = run_command("-", input: example().replace("0.000", "0.").replace("0.0012", "1.2"))
+    expect run.exit_code == 1 and run.stdout.contains("it would take -3.9999936334566860e-01 mol/L")
+    expect run.stderr == calcium_warning + calcium_warning.replace("calcium", "total_carbonate")
+  })
+}
+
+test "a coefficient that's a percentage is refused as written, with a warning" with scenarios {
+  with_tool(() => {
+    run = run_with(`"calcium": 0.8`, `"calcium": 80`)
+    expect run.exit_code == 1 and run.stdout.contains("it would take -3.9363345668559185e-04 mol/L")
+    expect run.stderr
+      == "limedose: warning: activity_coefficients.calcium is above 2. Check that it isn't a percentage\n"
+  })
+}
+
+test "the input's warnings come with exit 3, even before there's an analysis" with scenarios {
+  with_tool(() => {
+    expect run_command("-", input: example().replace("6.35", "-635").replace("0.0004", "0.4"))
+      == CommandResult { exit_code: 3, stderr: calcium_warning + pk1_warning + beyond_precision }
+  })
+}
+
+test "bad input gets no warnings" with scenarios {
+  (good, bad) = each(("sodium", "Ca"), ("0.79", "0"))
+  with_tool(() => {
+    run = run_command("-", input: example().replace("6.35", "4.47e-07").replace(good, bad))
+    expect run.exit_code == 2 and run.stdout == "" and not run.stderr.contains("warning")
+  })
+}
+
 test "lost output exits with 4" with scenarios {
   with_tool(() => {
     process = start_command("water.json")
