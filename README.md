@@ -62,9 +62,13 @@ Doubtful numbers are solved as written, with a line on standard error that begin
 1. `calcium_mol_per_l` or `total_carbonate_mol_per_l` above 0.05, as if it were in mmol/L.
 2. A constant below 1, as if it were a K and not a pK.
 3. An activity coefficient above 2.
+4. A charge imbalance beyond 10% either way, before it's rounded for the report.
+5. A lime dose that you're given, above 0.002 mol/L, where the activity coefficients may no longer
+   hold.
 
-A value exactly at its limit gets no warning, and nor does input that exits with 2. A warning never
-changes the report or the exit code, even if it can't be written.
+The first four also come with a refusal, and with exit 3 as far as they're known. A value exactly at
+its limit gets no warning, and nor does input that exits with 2. A warning never changes the report
+or the exit code, even if it can't be written.
 
 ## Method
 
@@ -108,6 +112,7 @@ to change the ionic strength much, they'll be less accurate.
   solver answers and the output can be written, the report ends with that answer, and the exit code
   is 0 for doses and 1 for a refusal. A problem that gets no answer never exits with 0 or 1.
 - No input is accepted with an other ion that has one of the six names above.
+- Writing a warning can't fail the command or print to standard output.
 - The solver always ends, and the program never panics.
 
 **Checked on every run,** and proved not to be skipped. If a check fails, the program exits with 3.
@@ -134,5 +139,7 @@ lowers the net charge, and a higher pH raises the index and lowers the net charg
 - That the program doesn't give up needlessly. Ordinary water never exits with 3. For pH -1 to 15
   and realistic constants, the model accepts that exit only for reachable targets whose charges come
   to 5,000 eq/L or more, or to ten million times the water's buffer capacity.
+- Which warnings are given, their order, and that the operating system doesn't end the program for a
+  standard error that's closed, full or a broken pipe.
 - Reading the input, formatting the numbers, the words that name an obstacle, the rest of the
   report's wording, and which of exit codes 2 to 4 an error gets.

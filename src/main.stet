@@ -72,10 +72,12 @@ fn run(options: Options) -> u8 {
 
   equilibria = Equilibria(given.constants, given.activity_coefficients)
   raw = RawWater(equilibria, given.analysis)
+  warn(warnings.about_imbalance(raw.analyzed))
   print(report.analysis(raw))
 
   outcome = dosing.solve(equilibria, raw.water, given.target)
   print("\n{report.outcome(outcome)}")
+  warn(warnings.about_doses(outcome))
   if outcome is :reached(_) { exit_reached } else { exit_refused }
 }
 

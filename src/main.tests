@@ -258,6 +258,46 @@ test "a coefficient that's a percentage is refused as written, with a warning" w
   })
 }
 
+const imbalance_warning =
+  "limedose: warning: the charge imbalance is beyond 10%. Check for a missing ion or wrong units\n"
+
+const lime_warning = "limedose: warning: the lime dose is above 0.002 mol/L, so the activity coefficients may no longer hold. Check them for the treated water\n"
+
+test "a large imbalance gets a warning, and the same doses" with scenarios {
+  with_tool(() => {
+    run = run_with("0.0003", "0.003")
+    expect run.exit_code == 0 and run.stderr == imbalance_warning
+    expect run.stdout.contains("(-43.90%)") and run.stdout.contains("2.3665433144081418e-04 mol/L")
+  })
+}
+
+test "an imbalance that's shown as 10.00% gets a warning if it's more" with scenarios {
+  (sodium, stderr) = each(("0.0008294", ""), ("0.0008296", imbalance_warning))
+  with_tool(() => {
+    run = run_with("0.0005", sodium)
+    expect run.stdout.contains("(10.00%)") and run.stderr == stderr
+  })
+}
+
+test "a large dose of lime is given, with a warning" with scenarios {
+  with_tool(() => {
+    run = run_for_target(7.5, 0.2)
+    expect run.exit_code == 0 and run.stderr == lime_warning
+    expect run.stdout.contains("Lime  3.8004607284589627e-03 mol/L (281.588 mg/L as Ca(OH)2)")
+  })
+}
+
+test "the warnings come in order, with doses, a refusal or exit 3" with scenarios {
+  (index, exit_code, last) =
+    each(("3", 0, lime_warning), ("-3", 1, ""), ("30", 3, beyond_precision))
+  with_tool(() => {
+    input = example().replace("0.0004", "0.06").replace("6.35", "0.5")
+    run = run_command("-", input.replace(`index": 0.2`, "index\": {index}"))
+    expect run.exit_code == exit_code
+    expect run.stderr == calcium_warning + pk1_warning + imbalance_warning + last
+  })
+}
+
 test "the input's warnings come with exit 3, even before there's an analysis" with scenarios {
   with_tool(() => {
     expect run_command("-", input: example().replace("6.35", "-635").replace("0.0004", "0.4"))

@@ -1,10 +1,14 @@
 // Numbers that are solved as written, but that the chemist should check. Each warning is one line.
+import ./dosing { Outcome }
 import ./problem { Problem }
+import ./water { Charges }
 
 // A value that's exactly at its limit gets no warning.
 const max_mol_per_l = 0.05
 const min_pk = 1.0
 const max_coefficient = 2.0
+const max_imbalance_percent = 10.0
+const max_lime_mol_per_l = 0.002
 
 pub fn about_input(given: Problem) -> List<Text> {
   (analysis, pk, gamma) = (given.analysis, given.constants, given.activity_coefficients)
@@ -45,4 +49,23 @@ pub fn about_input(given: Problem) -> List<Text> {
   }
 
   warnings
+}
+
+pub fn about_imbalance(analyzed: Charges) -> List<Text> {
+  if not analyzed.is_imbalance_beyond(max_imbalance_percent / 100.0) { return [] }
+  [
+    "the charge imbalance is beyond {max_imbalance_percent}%. Check for a missing ion or wrong units",
+  ]
+}
+
+pub fn about_doses(outcome: Outcome) -> List<Text> {
+  // Only lime that's given gets a warning, and not lime that a refusal mentions.
+  claim result.size == if outcome is :reached(plan) and plan.doses.lime > 0.002 { 1 } else { 0 }
+
+  :reached(plan) = outcome else return []
+  if not (plan.doses.lime > max_lime_mol_per_l) { return [] }
+  [
+    "the lime dose is above {max_lime_mol_per_l} mol/L, so the activity coefficients may no longer hold. "
+      + "Check them for the treated water",
+  ]
 }

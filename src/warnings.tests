@@ -1,3 +1,8 @@
+import ./dosing { Plan }
+import ./equilibrium { Equilibria }
+import ./samples { coefficients, constants, soft_water }
+import ./water { Doses, RawWater }
+
 const example: [u8] = embed "../examples/soft-water.json"
 
 // Each field that can get a warning, with its text in the example, its limit and the next float.
@@ -28,4 +33,20 @@ test "each field that's past its limit is named, in order, and none that's at it
   }
 
   expect about_input(problem.parse(input)).map(warning => "{warning.cut(' ').0}") == expected
+}
+
+test "an imbalance gets a warning only beyond 10%, however its floats round" (size: u16) {
+  (larger, is_beyond) = each((10.999, false), (11.0, false), (11.00000000001, true), (1e9, true))
+  unit = F64(Int(size) + 1) * 1e-6
+  (more, less) = (larger * unit, 9.0 * unit)
+  analyzed =
+    each(Charges { positive: more, negative: less }, Charges { positive: less, negative: more })
+  expect about_imbalance(analyzed).size == if is_beyond { 1 } else { 0 }
+}
+
+test "lime gets a warning only if it's given, and above 0.002 mol/L" {
+  (lime, count) = each((0.0, 0), (0.002, 0), (0.0020000000000000005, 1))
+  treated = RawWater(Equilibria(constants, coefficients), soft_water).water
+  expect about_doses(:reached(Plan { doses: Doses { lime, acid: 1.0 }, treated })).size == count
+  expect about_doses(:negative_dose(needed: Doses { lime, acid: -1.0 })).is_empty()
 }

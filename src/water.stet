@@ -24,6 +24,11 @@ pub fn Charges.imbalance(self) -> F64 {
   if @net().abs() <= charge_rounding * @gross() { 0.0 } else { @net() }
 }
 
+// Rounding alone doesn't take an imbalance beyond a share of the charges that it's exactly at.
+pub fn Charges.is_imbalance_beyond(self, share: F64) -> Bool {
+  @net().abs() > (share + charge_rounding) * @gross()
+}
+
 // Huge charges can round to the same float while they differ by more than the tolerance.
 fn Charges.surely_balance(self, tolerance: F64) -> Bool {
   claim if result and tolerance <= 1.0 { @net().abs() <= tolerance }

@@ -9,6 +9,8 @@ with open(os.path.join(os.path.dirname(__file__), "../examples/soft-water.json")
 # A piece of the example, a replacement that gets a warning, and the exit code.
 CASES = [
     ("6.35", "4.47e-07", 0),
+    ("8.3", "7.5", 0),
+    ("0.0003", "0.003", 0),
     ('"calcium": 0.8', '"calcium": 80', 1),
     ("6.35", "-635", 3),
 ]

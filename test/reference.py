@@ -237,6 +237,24 @@ def check_beyond_precision(model):
     assert charges >= 5000 or charges / model.buffer(ph) >= 10**7, (charges, model.buffer(ph))
 
 
+def check_warnings(model, run):
+    amounts = "calcium_mol_per_l", "total_carbonate_mol_per_l"
+    names = [
+        *(name for name in amounts if model.analysis[name] > Decimal("0.05")),
+        *(f"p{name}" for name, k in model.k.items() if k > Decimal("0.1")),
+        *(f"activity_coefficients.{name}" for name, gamma in model.gamma.items() if gamma > 2),
+    ]
+    if run.stdout and abs(model.imbalance) * 10 > model.gross_charge(model.analysis["ph"], 0, 0):
+        names.append("imbalance")
+    if run.returncode == 0 and number_after("Lime", run.stdout) > Decimal("0.002"):
+        names.append("activity coefficients may no longer hold")
+
+    lines = run.stderr.splitlines()
+    assert len(lines) == len(names) + (run.returncode == 3), names
+    for line, name in zip(lines, names):
+        assert line.startswith("limedose: warning: ") and name in line, names
+
+
 def run_program(text):
     return subprocess.run([os.environ["PROGRAM"], "-"], input=text, capture_output=True, text=True)
 
@@ -247,6 +265,7 @@ def check(problem):
     run = run_program(text)
     try:
         model = Model(text)
+        check_warnings(model, run)
         analysis, _, answer = run.stdout.partition("\n\n")
         check_analysis(model, analysis)
         if run.returncode == 3:
@@ -269,6 +288,7 @@ def check_never_wrong(problem):
     run = run_program(text)
     try:
         model = Model(text)
+        check_warnings(model, run)
         if run.stdout:
             index = model.index(model.analysis["ph"], 0)
             assert abs(number_after("Saturation index", run.stdout) - index) <= TARGET_TOLERANCE
