@@ -4,8 +4,9 @@
 // index then sets the calcium, which only lime supplies, and the balance of charge sets the acid.
 // That's the only exact solution. If it has a negative dose, other doses may still come close
 // enough, as they do for targets that were rounded to six decimals.
+import ./analysis { Analysis }
 import ./equilibrium { BeyondPrecision, Equilibria, Finite, antilog }
-import ./water { Doses, Totals, Water, bisect }
+import ./water { Doses, RawWater, Water, bisect }
 
 pub const charge_tolerance = 1e-10  // This is in eq/L, and comes from the spec.
 pub const target_tolerance = 1e-6   // This is for both pH and the saturation index.
@@ -235,19 +236,20 @@ pub proof fn imbalance_never_changes_doses(equilibria: Equilibria, a: Water, b: 
   )
 }
 
-// So they're given the same doses, exact or not, and one isn't refused while the other is dosed.
+// If an analysis gets doses, exact or not, other ions can't change them or turn them into a
+// refusal.
 pub proof fn imbalance_never_changes_answer(
   equilibria: Equilibria,
-  a: Water,
-  b: Water,
+  a: Analysis,
+  b: Analysis,
   to: Target,
 ) {
-  require identical(b, Water {
-    ..a,
-    totals: Totals { ..a.totals, other_ions: b.totals.other_ions, inert_ion: b.totals.inert_ion },
-  })
+  require identical(b, Analysis { ..a, other_ions: b.other_ions })
 
-  claim if solve(equilibria, a, to) returns :reached(x) and solve(equilibria, b, to) returns y {
-    y is :reached(plan) and identical(plan.doses, x.doses)
+  claim if RawWater(equilibria, a) returns x
+      and RawWater(equilibria, b) returns y
+      and solve(equilibria, x.water, to) returns :reached(first)
+      and solve(equilibria, y.water, to) returns outcome {
+    outcome is :reached(second) and identical(first.doses, second.doses)
   }
 }

@@ -1,7 +1,6 @@
-import ./analysis { Analysis }
 import ./equilibrium { Coefficients, Constants }
 import ./samples { Sample, Step, between, coefficients, constants, magnitude, soft_water }
-import ./water { RawWater, Trial }
+import ./water { Trial }
 
 fn equilibria() -> Equilibria { Equilibria(constants, coefficients) }
 fn water_of(analysis: Analysis) -> Water { RawWater(equilibria(), analysis).water }

@@ -31,6 +31,7 @@ fn print(text: Str) {
 
 // This can't fail, so a warning that can't be written changes nothing else.
 fn warn(lines: [Text]) {
+  claim succeeds
   claim never uses Stdout
 
   for line in lines { io.print_error("limedose: warning: {line}") }
