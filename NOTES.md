@@ -43,12 +43,9 @@
 - Doses are of pure chemicals and don't change the water's volume. Any strong acid will do at the
   dose in eq/L, and the mass is given for HCl. A mass that's too large for a float is left out.
 - There's no limit on pH, a concentration or a dose, so a dose may be more than would dissolve.
-- Doubtful numbers are solved as written, with a warning on standard error: calcium or carbonate
-  above 0.05 mol/L, a constant below 1, an activity coefficient above 2, an imbalance beyond 10%, and
-  a lime dose that's given above 0.002 mol/L. An imbalance that passes 10% by no more than 1e-14 of
-  the charges is rounding, and gets none.
+- An imbalance that passes 10% by no more than 1e-14 of the charges is at the limit but for
+  rounding, and gets no warning.
 - With exit 3, the imbalance gets a warning only if the analysis could be worked out. With exit 4,
   the lime gets none, since it wasn't given.
-- An other ion that's named calcium, Ca, bicarbonate, HCO3, carbonate or CO3, in any letter case, is
-  bad input. If there are several, the first is named.
+- If several other ions have to leave `other_ions`, the error names the first.
 - Help that can't be written exits with the runtime's 101, and not with 4.

@@ -111,8 +111,9 @@ to change the ionic strength much, they'll be less accurate.
 - The command solves the problem that it parsed, and prints the analysis before it tries. If the
   solver answers and the output can be written, the report ends with that answer, and the exit code
   is 0 for doses and 1 for a refusal. A problem that gets no answer never exits with 0 or 1.
-- No input is accepted with an other ion that has one of the six names above.
+- No input is accepted with an other ion that has one of the six names that Input lists.
 - Writing a warning can't fail the command or print to standard output.
+- The lime's warning is worked out for just the answers that give more than 0.002 mol/L.
 - The solver always ends, and the program never panics.
 
 **Checked on every run,** and proved not to be skipped. If a check fails, the program exits with 3.
@@ -126,8 +127,8 @@ to change the ionic strength much, they'll be less accurate.
 
 The proofs stop at logarithms and powers. The checks use the solver's own formulas for the species
 and the index, so a mistake in those would pass them. That a refusal's check rules out all doses
-also rests on an argument, which isn't proved: more calcium raises the index and the net charge, acid
-lowers the net charge, and a higher pH raises the index and lowers the net charge.
+also rests on an argument, which isn't proved: more calcium raises the index and the net charge,
+acid lowers the net charge, and a higher pH raises the index and lowers the net charge.
 
 **Only tested:**
 - That the correction for activity, the pH scale, the saturation index and the formulas for the
@@ -139,7 +140,7 @@ lowers the net charge, and a higher pH raises the index and lowers the net charg
 - That the program doesn't give up needlessly. Ordinary water never exits with 3. For pH -1 to 15
   and realistic constants, the model accepts that exit only for reachable targets whose charges come
   to 5,000 eq/L or more, or to ten million times the water's buffer capacity.
-- Which warnings are given, their order, and that the operating system doesn't end the program for a
-  standard error that's closed, full or a broken pipe.
+- Which of the other warnings apply, that they're all written and in order, and that the program
+  carries on if standard error is closed, full or a broken pipe.
 - Reading the input, formatting the numbers, the words that name an obstacle, the rest of the
   report's wording, and which of exit codes 2 to 4 an error gets.

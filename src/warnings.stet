@@ -62,10 +62,12 @@ pub fn about_doses(outcome: Outcome) -> List<Text> {
   // Only lime that's given gets a warning, and not lime that a refusal mentions.
   claim result.size == if outcome is :reached(plan) and plan.doses.lime > 0.002 { 1 } else { 0 }
 
-  :reached(plan) = outcome else return []
-  if not (plan.doses.lime > max_lime_mol_per_l) { return [] }
-  [
-    "the lime dose is above {max_lime_mol_per_l} mol/L, so the activity coefficients may no longer hold. "
-      + "Check them for the treated water",
-  ]
+  if outcome is :reached(plan) and plan.doses.lime > max_lime_mol_per_l {
+    return [
+      "the lime dose is above {max_lime_mol_per_l} mol/L, so the activity coefficients may no "
+        + "longer hold. Check them for the treated water",
+    ]
+  }
+
+  []
 }
