@@ -2,10 +2,11 @@
 
 ## Open questions about the spec
 
-- **Is it one warning for each doubtful field, or one for each kind?** We give one for each field,
-  so four constants below 1 get four lines, in the order that README.md lists the fields.
+None.
 
 ## Rules that must always hold
+
+A target is a number or a range, and a range's ends count as inside it.
 
 1. The doses that I'm given, solved forward, bring my water to within 1e-6 of both of my targets.
 2. Positive and negative charges in the treated water balance within 1e-10 eq/L.
@@ -16,12 +17,21 @@
    my doses.
 6. Treatment adds only what's dosed: no carbonate comes or goes, and calcium rises by just the lime.
 7. A warning never changes the report or the exit code, even if it can't be written.
+8. No doses that land inside both of my ranges use less lime than mine, or less acid, beyond
+   rounding.
+9. Either pair that a refusal says can be reached gets doses when I copy it as my targets.
 
 ## Other rules
 
-- If the doses that meet both targets exactly are 0 or more, they're the ones that are given.
+- If the doses that meet two numbers exactly are 0 or more, they're the ones that are given.
   Otherwise, water that's within 6e-7 of both gets exactly 0 of each. Other water gets the dose of
   one chemical that comes closest, if that's within 6e-7 of both, and is refused if it isn't.
+- A number that's paired with a range is a range with equal ends. Water that's outside a range by
+  more than rounding is dosed to its edge, however small the dose.
+- An end may be any finite number, however far off, and `null` isn't one.
+- Water with no calcium needs some lime for any index with a `min`. If that's less than a float
+  holds, it gets 2.2e-308 mol/L.
+- What can be reached is worked out from the targets as they were given, and then rounded.
 - A refusal gives the doses that would meet the targets exactly, and names each that's negative. If
   both are, it names both chemicals.
 - The one set of activity coefficients is used both before and after treatment.
@@ -29,7 +39,9 @@
   charge.
 - A dose within 1e-13 of the amounts that it's the difference of is rounding, and counts as 0. For
   lime, those amounts are the calcium that the targets take. For acid, they're the charge of that
-  calcium, and of the carbonates, H+ and OH- both before and after.
+  calcium, and of the carbonates, H+ and OH- both before and after. A range takes no dose
+  for a pH whose dose is within 1e-13 of the charge of the water's carbonates, H+ and OH-, or for an
+  index that's within 1e-13 of the water's own.
 - If floats can't confirm the doses, a refusal or the analyzed water's index, the program exits with
   3, and blames no chemical. Thousands of eq/L of any ion, even the inert one, are too much to
   confirm doses in. A pKsp beyond about a million, or a coefficient or calcium that's above 0 and
@@ -38,8 +50,8 @@
 - The imbalance is positive minus negative charge, and its percentage is of their sum. It's reported
   with a refusal too, and is never a reason to refuse. One within 1e-14 of that sum is rounding, so
   it's reported as 0, with no inert ion.
-- Water with no carbonate is refused, with carbonate as the obstacle. Water with no calcium can be
-  dosed, and its saturation index is shown as minus infinity.
+- Water with no carbonate is refused if the index is a number or has a `min`, with carbonate as the
+  obstacle. Water with no calcium can be dosed. The index of either is shown as minus infinity.
 - Doses are of pure chemicals and don't change the water's volume. Any strong acid will do at the
   dose in eq/L, and the mass is given for HCl. A mass that's too large for a float is left out.
 - There's no limit on pH, a concentration or a dose, so a dose may be more than would dissolve.
