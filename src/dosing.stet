@@ -22,7 +22,7 @@ const rounding_fraction = 1e-13
 const exact_miss = target_tolerance / 2.0
 const near_miss = 7e-7
 
-const no_doses = Doses { lime: 0.0, acid: 0.0 }
+pub const no_doses = Doses { lime: 0.0, acid: 0.0 }
 
 pub data Target { ph: Finite, saturation_index: Finite }
 
@@ -35,7 +35,7 @@ pub type Outcome =
   | no_carbonate                  // Neither chemical adds any.
 
 // Without this, a target that takes exactly no dose would be refused whenever it rounded down.
-fn without_rounding(dose: F64, scale: F64) -> F64 {
+pub fn without_rounding(dose: F64, scale: F64) -> F64 {
   claim identical(result, if dose.abs() <= 1e-13 * scale { 0.0 } else { dose })
 
   if dose.abs() <= rounding_fraction * scale { 0.0 } else { dose }
