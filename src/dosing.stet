@@ -19,7 +19,7 @@ const reach = 6e-7
 const rounding_fraction = 1e-13
 
 // How far the forward solution may be from the targets, for the exact doses and for any others.
-const exact_miss = target_tolerance / 2.0
+pub const exact_miss = target_tolerance / 2.0
 const near_miss = 7e-7
 
 pub const no_doses = Doses { lime: 0.0, acid: 0.0 }
@@ -81,10 +81,13 @@ fn nearest_doses(equilibria: Equilibria, raw: Water, target: Target) -> Doses {
 
 // The result may use `miss` of the targets' tolerance, and the rest is for the doubt in it. The
 // saturation index moves at most twice as far as the pH.
-fn meets(equilibria: Equilibria, treated: Water, target: Target, miss: F64) -> Bool {
-  is_within(treated, target, miss)
-    and treated.has_sure_ph(equilibria, (target_tolerance - miss) / 2.0)
+pub fn is_sure(equilibria: Equilibria, treated: Water, miss: F64) -> Bool {
+  treated.has_sure_ph(equilibria, (target_tolerance - miss) / 2.0)
     and treated.is_in_balance(charge_tolerance)
+}
+
+fn meets(equilibria: Equilibria, treated: Water, target: Target, miss: F64) -> Bool {
+  is_within(treated, target, miss) and is_sure(equilibria, treated, miss)
 }
 
 // The forward solution knows nothing of the targets, so it's a real check of the doses.

@@ -63,6 +63,14 @@ fn Water.new(equilibria: Equilibria, totals: Totals, hydrogen_activity: F64) -> 
   }
 }
 
+// If Ca++ or CO3-- underflowed, the index would be wrong, or read as if the water had none.
+pub fn Water.check_index(self) {
+  if @totals.calcium > 0.0 and @totals.carbonate > 0.0 {
+    _ = full_precision(@totals.calcium)
+    _ = full_precision(@species.carbonate)
+  }
+}
+
 // Leaves out the other ions and the inert ion, so that they can have no say in a search. Their net
 // charge stays, as the background, so doses give the same pH and index.
 pub fn Water.without_bystanders(self) -> Water {
@@ -191,12 +199,7 @@ pub fn RawWater.new(equilibria: Equilibria, analysis: Analysis) -> RawWater {
   }
 
   var water = Water(equilibria, totals, antilog(-analysis.ph))
-
-  // If Ca++ or CO3-- underflowed, the index would be wrong, or read as if the water had none.
-  if totals.calcium > 0.0 and totals.carbonate > 0.0 {
-    _ = full_precision(totals.calcium)
-    _ = full_precision(water.species.carbonate)
-  }
+  water.check_index()
 
   analyzed = water.charges()
   if not analyzed.gross().is_finite() { fail BeyondPrecision {} }
