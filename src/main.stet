@@ -3,9 +3,9 @@ must not panic
 import cli
 import io
 import json
-import ./dosing
 import ./equilibrium { BeyondPrecision, Equilibria }
 import ./problem
+import ./ranges
 import ./report
 import ./warnings
 import ./water { RawWater }
@@ -39,9 +39,9 @@ fn warn(lines: [Text]) {
 
 fn run(options: Options) -> u8 {
   // The problem that's solved is the one that was read.
-  claim before dosing.solve(equilibria, water, target) {
+  claim before ranges.solve(equilibria, water, target) {
     any problem.parse(_) returned given {
-      identical(target, given.target)
+      identical(target, given.target.ranges())
         and Equilibria(given.constants, given.activity_coefficients) returns expected
         and identical(equilibria, expected)
         and RawWater(equilibria, given.analysis) returns raw
@@ -50,18 +50,18 @@ fn run(options: Options) -> u8 {
   }
 
   // The imbalance is printed first, so it's reported whatever the answer.
-  claim before dosing.solve(_, water, _) {
+  claim before ranges.solve(_, water, _) {
     any report.analysis(raw) returned text {
       identical(raw.water, water) and io.printed() == text.bytes
     }
   }
 
   // Once the solver has answered, only the printing can fail.
-  claim after dosing.solve(_, _, _) returned outcome { print("\n{report.outcome(outcome)}") called }
+  claim after ranges.solve(_, _, _) returned outcome { print("\n{report.outcome(outcome)}") called }
 
   // What follows it is the solver's answer, with an exit code of 0 for doses and 1 for a refusal.
   claim if succeeds {
-    any dosing.solve(_, _, _) returned outcome {
+    any ranges.solve(_, _, _) returned outcome {
       result == (if outcome is :reached(_) { 0 } else { 1 })
         and io.printed() is some(text)
         and text.ends_with(report.outcome(outcome))
@@ -76,7 +76,7 @@ fn run(options: Options) -> u8 {
   warn(warnings.about_imbalance(raw.analyzed))
   print(report.analysis(raw))
 
-  outcome = dosing.solve(equilibria, raw.water, given.target)
+  outcome = ranges.solve(equilibria, raw.water, given.target.ranges())
   print("\n{report.outcome(outcome)}")
   warn(warnings.about_doses(outcome))
   if outcome is :reached(_) { exit_reached } else { exit_refused }

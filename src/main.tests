@@ -73,6 +73,87 @@ test "what one chemical reaches, to six decimals, takes that chemical alone" wit
   })
 }
 
+fn run_for_ranges(ph: Str, index: Str) -> CommandResult {
+  run_with(`8.3, "saturation_index": 0.2`, "{ph}, \"saturation_index\": {index}")
+}
+
+test "ranges that one chemical reaches get the least of it, and none of the other" with scenarios {
+  (ph, index, doses, treated_ph, treated_index) = each(
+    (`{"min": 7.5, "max": 8.5}`, `{"min": 0, "max": 0.3}`, "5.114 mg/L as Ca(OH)2", 8.232788, 0.0),
+    ("8.3", `{}`, "5.271 mg/L as Ca(OH)2", 8.3, 0.069249),
+    (`{}`, `{"max": -1.5}`, "4.133 mg/L as HCl", 6.895668, -1.5),
+  )
+
+  with_tool(() => {
+    run = run_for_ranges(ph, index)
+    expect run.exit_code == 0 and run.stderr == "" and run.stdout.contains("({doses})\n")
+    expect run.stdout.contains(if treated_ph > 7.2 { no_acid } else { no_lime })
+    expect run.stdout.contains(treated_section(treated_ph, treated_index))
+  })
+}
+
+test "water that's inside both ranges, at the end of one, takes no doses" with scenarios {
+  with_tool(() => {
+    run = run_for_ranges(`{"min": 7.2}`, `{"max": 0}`)
+    expect run.exit_code == 0 and run.stderr == ""
+    expect run == run_for_target(7.2, -1.147024)
+  })
+}
+
+test "ranges that take both chemicals get the report and warnings of a corner" with scenarios {
+  with_tool(() => {
+    expect run_for_ranges(`{"min": 7.5, "max": 8.3}`, `{"min": 0.2, "max": 0.5}`)
+      == CommandResult { stdout: example_report.utf8_lossy() }
+    expect run_for_ranges(`{"max": 7.5}`, `{"min": 0.2}`) == run_for_target(7.5, 0.2)
+  })
+}
+
+test "ranges that no doses land in get the answer for the other corner" with scenarios {
+  (ph, index, exit_code) = each((8.3, 0.0, 1), (7.0, -1.4, 1), (8.263884, 0.032066, 0))
+  with_tool(() => {
+    run = run_for_ranges("\{\"min\": {ph}, \"max\": 9}", "\{\"max\": {index}}")
+    expect run.exit_code == exit_code and run == run_for_target(ph, index)
+  })
+}
+
+test "water with no carbonate is only refused if the index has a min" with scenarios {
+  (index, exit_code, text) = each(
+    (
+      `{"min": 0}`,
+      1,
+      "Carbonate is the obstacle: the water has none, and neither chemical adds any.",
+    ),
+    (`{"max": 0}`, 0, "  pH                7.500000\n  Saturation index  minus infinity"),
+  )
+
+  with_tool(() => {
+    input = example().replace("0.0012", "0").replace("8.3", `{"min": 7.5, "max": 8.5}`)
+    run = run_command("-", input.replace("0.2}", "{index}}"))
+    expect run.exit_code == exit_code and run.stdout.contains("{text}\n")
+  })
+}
+
+test "a bad range exits with 2, prints no report and names its target" with scenarios {
+  range = each(
+    `{"min": 0.3, "max": 0}`,
+    `{"low": 7.5, "max": 8.5}`,
+    `{"min": 1, "min": 2}`,
+    `{"min": null}`,
+    `{"min": "7"}`,
+    `{"min": "-Infinity"}`,
+    `{"max": "NaN"}`,
+    `{"max": 1e999}`,
+    "[7, 9]",
+  )
+
+  (ph, index, name) = each((range, `{}`, "ph"), (`{}`, range, "saturation_index"))
+  with_tool(() => {
+    run = run_for_ranges(ph, index)
+    expect run.exit_code == 2 and run.stdout == ""
+    expect run.stderr.starts_with("limedose: invalid input: \"target.{name}")
+  })
+}
+
 fn refused_with(reasons: Str) -> CommandResult {
   stdout = "{analysis_section}\nNo doses can reach these targets.\n{reasons}\n"
   CommandResult { exit_code: 1, stdout }

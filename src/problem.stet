@@ -1,12 +1,29 @@
 // The input file. Every field is required, so that no result rests on a value that nobody chose.
 import json { Json }
 import ./analysis { Analysis }
-import ./dosing { Target }
-import ./equilibrium { Coefficients, Constants }
+import ./equilibrium { Coefficients, Constants, Finite }
+import ./ranges { Range, Ranges }
+
+pub type NumberOrRange = number(Finite) | range(Range)
+
+pub NumberOrRange is Json { tag = :untagged }
+
+fn NumberOrRange.as_range(self) -> Range {
+  match self {
+    :number(number) => Range.exactly(number)
+    :range(range) => range
+  }
+}
+
+pub data Targets { ph: NumberOrRange, saturation_index: NumberOrRange }
+
+pub fn Targets.ranges(self) -> Ranges {
+  Ranges { ph: @ph.as_range(), saturation_index: @saturation_index.as_range() }
+}
 
 pub data Problem {
   analysis: Analysis,
-  target: Target,
+  target: Targets,
   constants: Constants,
   activity_coefficients: Coefficients,
 }

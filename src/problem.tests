@@ -2,8 +2,29 @@ const example: [u8] = embed "../examples/soft-water.json"
 
 test "the example is read" {
   problem = parse(example)
-  expect problem.target == Target { ph: 8.3, saturation_index: 0.2 }
+  expect problem.target == Targets { ph: :number(8.3), saturation_index: :number(0.2) }
   expect problem.analysis.other_ions[3].charge == -2
+}
+
+test "a target is a number, or a range with either end left out" {
+  (text, range) = each(
+    ("8.3", Range { min: 8.3, max: 8.3 }),
+    (`{"min": 8.3, "max": 8.3}`, Range { min: 8.3, max: 8.3 }),
+    (`{"max": 8.5, "min": -7}`, Range { min: -7.0, max: 8.5 }),
+    (`{"min": 7.5}`, Range { min: 7.5 }),
+    (`{"max": 8.5}`, Range { max: 8.5 }),
+    (`{}`, Range {}),
+  )
+
+  expect parse(example.replace("8.3", text)).target.ranges()
+    == Ranges { ph: range, saturation_index: Range.exactly(0.2) }
+  expect parse(example.replace("0.2}", "{text}}")).target.ranges()
+    == Ranges { ph: Range.exactly(8.3), saturation_index: range }
+}
+
+test "both targets are required" {
+  target = each(`"ph": 8.3, `, `, "saturation_index": 0.2`)
+  expect parse(example.replace(target, "")) fails json.Error { .. }
 }
 
 test "a value outside its range is rejected by name" {

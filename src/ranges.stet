@@ -4,6 +4,7 @@
 // through the water's own pH and index, and it takes both to get above that curve. If the curve
 // passes through the ranges, the least dose is where it enters them. If it doesn't, they get the
 // answer for their nearest corner.
+import json { Json }
 import ./dosing { Outcome, Plan, Target, exact_miss, no_doses }
 import ./edge
 import ./equilibrium { BeyondPrecision, Equilibria, Finite }
@@ -12,6 +13,8 @@ import ./water { Doses, Water }
 // The ends count as inside, and one that's none sets no limit.
 pub data Range { min: Finite? = none, max: Finite? = none }
   where is_in_order(min, max), "min is above max"
+
+pub Range is Json { null_is_none = false }
 
 fn is_in_order(low: F64?, high: F64?) -> Bool { not (low is some(a) and high is some(b) and a > b) }
 
