@@ -9,6 +9,7 @@ import ./ranges
 import ./report
 import ./warnings
 import ./water { RawWater }
+import ./way_out
 
 // Calculates the lime and acid doses that bring water to a target pH and saturation index.
 data Options {
@@ -57,14 +58,16 @@ fn run(options: Options) -> u8 {
   }
 
   // Once the solver has answered, only the printing can fail.
-  claim after ranges.solve(_, _, _) returned outcome { print("\n{report.outcome(outcome)}") called }
+  claim after ranges.solve(equilibria, water, target) returned outcome {
+    print("\n{report.answer(outcome, way_out.find(equilibria, water, target, outcome))}") called
+  }
 
   // What follows it is the solver's answer, with an exit code of 0 for doses and 1 for a refusal.
   claim if succeeds {
-    any ranges.solve(_, _, _) returned outcome {
+    any ranges.solve(equilibria, water, target) returned outcome {
       result == (if outcome is :reached(_) { 0 } else { 1 })
         and io.printed() is some(text)
-        and text.ends_with(report.outcome(outcome))
+        and text.ends_with(report.answer(outcome, way_out.find(equilibria, water, target, outcome)))
     }
   }
 
@@ -76,8 +79,9 @@ fn run(options: Options) -> u8 {
   warn(warnings.about_imbalance(raw.analyzed))
   print(report.analysis(raw))
 
-  outcome = ranges.solve(equilibria, raw.water, given.target.ranges())
-  print("\n{report.outcome(outcome)}")
+  target = given.target.ranges()
+  outcome = ranges.solve(equilibria, raw.water, target)
+  print("\n{report.answer(outcome, way_out.find(equilibria, raw.water, target, outcome))}")
   warn(warnings.about_doses(outcome))
   if outcome is :reached(_) { exit_reached } else { exit_refused }
 }

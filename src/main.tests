@@ -154,8 +154,19 @@ test "a bad range exits with 2, prints no report and names its target" with scen
   })
 }
 
-fn refused_with(reasons: Str) -> CommandResult {
-  stdout = "{analysis_section}\nNo doses can reach these targets.\n{reasons}\n"
+// Each pair is a pH and an index.
+fn way_out_section(lowest: (F64, F64), highest: (F64, F64)) -> Text {
+  """
+
+    What can be reached
+      At pH {lowest.0.to_fixed(6)}, the lowest index is {lowest.1.to_fixed(6)}
+      At index {highest.1.to_fixed(6)}, the highest pH is {highest.0.to_fixed(6)}
+
+    """
+}
+
+fn refused_with(reasons: Str, way_out: Str) -> CommandResult {
+  stdout = "{analysis_section}\nNo doses can reach these targets.\n{reasons}\n{way_out}"
   CommandResult { exit_code: 1, stdout }
 }
 
@@ -165,7 +176,8 @@ test "a refusal names lime alone" with scenarios {
       [
         "  Lime is an obstacle: it would take -2.1780652290916971e-05 mol/L (-1.614 mg/L as Ca(OH)2).",
         "    The water already has more calcium than the targets allow.",
-      ].join("\n")
+      ].join("\n"),
+      way_out_section((7.0, -1.375684), (6.979337, -1.4)),
     )
   })
 }
@@ -176,7 +188,8 @@ test "a refusal names acid alone" with scenarios {
       [
         "  Acid is an obstacle: it would take -1.3888137225875538e-04 eq/L (-5.064 mg/L as HCl).",
         "    The lime that the targets allow leaves the pH too low, and acid only lowers it.",
-      ].join("\n")
+      ].join("\n"),
+      way_out_section((8.3, 0.069249), (8.232788, 0.0)),
     )
   })
 }
@@ -189,7 +202,8 @@ test "a refusal names both chemicals" with scenarios {
         "    The water already has more calcium than the targets allow.",
         "  Acid is an obstacle: it would take -9.9430454391412695e-04 eq/L (-36.253 mg/L as HCl).",
         "    Taking that lime out would leave the pH too low, and acid only lowers it.",
-      ].join("\n")
+      ].join("\n"),
+      way_out_section((9.0, 0.784691), (7.318376, -1.0)),
     )
   })
 }
@@ -202,7 +216,8 @@ test "an index that's 6e-6 below the water's own is refused" with scenarios {
         "    The water already has more calcium than the targets allow.",
         "  Acid is an obstacle: it would take -1.1101918842137265e-08 eq/L (-0.000 mg/L as HCl).",
         "    Taking that lime out would leave the pH too low, and acid only lowers it.",
-      ].join("\n")
+      ].join("\n"),
+      way_out_section((7.2, -1.147024), (7.199995, -1.14703)),
     )
   })
 }
@@ -214,8 +229,26 @@ test "a refusal doesn't name lime when it takes exactly none" with scenarios {
       [
         "  Acid is an obstacle: it would take -1.4228482489417934e-04 eq/L (-5.188 mg/L as HCl).",
         "    The lime that the targets allow leaves the pH too low, and acid only lowers it.",
-      ].join("\n")
+      ].join("\n"),
+      way_out_section((8.3, 0.069249), (8.231001, -0.001844)),
     )
+  })
+}
+
+test "a refusal of ranges offers pairs from their corner, and each gets doses" with scenarios {
+  (ph, index) = each((7.5, 0.594432), (7.228171, 0.3))
+  with_tool(() => {
+    hard_water =
+      example().replace("7.2", "7.8").replace("0.0004", "0.0025").replace("0.0012", "0.005")
+    input = hard_water.replace("8.3", `{"min": 7.5, "max": 8.5}`)
+    run = run_command("-", input.replace("0.2}", `{"min": 0, "max": 0.3}}`))
+    expect run.exit_code == 1
+    expect run.stdout.contains("it would take -1.2308639794478948e-03 mol/L (-91.198 mg/L")
+    expect run.stdout.contains("it would take -2.3020536994773910e-03 eq/L (-83.935 mg/L")
+    expect run.stdout.ends_with("lowers it.\n" + way_out_section((7.5, 0.594432), (7.228171, 0.3)))
+
+    copied = run_command("-", hard_water.replace("8.3", "{ph}").replace("0.2}", "{index}}"))
+    expect copied.exit_code == 0 and copied.stdout.contains(treated_section(ph, index))
   })
 }
 
@@ -225,6 +258,7 @@ test "a refusal leaves out a mass that's too large for a float" with scenarios {
     expect run.exit_code == 1
     expect run.stdout.contains("Lime is an obstacle: it would take -9.9999999999999994e+304 mol/L.")
     expect run.stdout.contains("Acid is an obstacle: it would take -1.9999999999999999e+305 eq/L.")
+    expect run.stdout.ends_with("and acid only lowers it.\n")  // Nor can anything be reached.
   })
 }
 
@@ -232,6 +266,7 @@ test "a refusal names missing carbonate" with scenarios {
   with_tool(() => {
     run = run_with("0.0012", "0")
     expect run.exit_code == 1 and run.stdout.contains("\n  Carbonate is the obstacle: ")
+    expect run.stdout.ends_with("neither chemical adds any.\n")
   })
 }
 
@@ -326,6 +361,7 @@ test "amounts in mmol/L are refused as written, with a warning for each field" w
   with_tool(() => {
     run = run_command("-", input: example().replace("0.000", "0.").replace("0.0012", "1.2"))
     expect run.exit_code == 1 and run.stdout.contains("it would take -3.9999936334566860e-01 mol/L")
+    expect run.stdout.ends_with(way_out_section((8.3, 6.06832), (4.410474, 0.2)))
     expect run.stderr == calcium_warning + calcium_warning.replace("calcium", "total_carbonate")
   })
 }
@@ -334,6 +370,7 @@ test "a coefficient that's a percentage is refused as written, with a warning" w
   with_tool(() => {
     run = run_with(`"calcium": 0.8`, `"calcium": 80`)
     expect run.exit_code == 1 and run.stdout.contains("it would take -3.9363345668559185e-04 mol/L")
+    expect run.stdout.ends_with(way_out_section((8.3, 2.069249), (6.657785, 0.2)))
     expect run.stderr
       == "limedose: warning: activity_coefficients.calcium is above 2. Check that it isn't a percentage\n"
   })

@@ -3,6 +3,7 @@ import printf
 import unicode
 import ./dosing { Outcome, Plan }
 import ./water { Doses, RawWater, Water }
+import ./way_out { WayOut }
 
 const lime_mg_per_mol = 74_093.0  // Ca(OH)2
 const acid_mg_per_eq = 36_461.0   // HCl
@@ -131,7 +132,7 @@ fn negative_dose_text(needed: Doses) -> Text {
   text
 }
 
-pub fn outcome(solved: Outcome) -> Text {
+fn outcome(solved: Outcome) -> Text {
   // Each chemical's line has its own dose, and a refusal begins by saying that it is one.
   claim if solved is :reached(plan) {
     result.starts_with(
@@ -149,4 +150,26 @@ pub fn outcome(solved: Outcome) -> Text {
     :no_carbonate =>
       "{refusal}  Carbonate is the obstacle: the water has none, and neither chemical adds any.\n"
   }
+}
+
+// This follows a refusal, and is empty if there's no pair to offer.
+fn reachable(way_out: WayOut) -> Text {
+  claim result.is_empty() == (way_out.lowest_index is none and way_out.highest_ph is none)
+
+  var lines = ""
+  if way_out.lowest_index is some(pair) {
+    lines += "  At pH {fixed(pair.ph)}, the lowest index is {fixed(pair.saturation_index)}\n"
+  }
+
+  if way_out.highest_ph is some(pair) {
+    lines += "  At index {fixed(pair.saturation_index)}, the highest pH is {fixed(pair.ph)}\n"
+  }
+
+  if lines.is_empty() { "" } else { "\nWhat can be reached\n{lines}" }
+}
+
+pub fn answer(solved: Outcome, way_out: WayOut) -> Text {
+  claim result.starts_with(outcome(solved)) and result.ends_with(reachable(way_out))
+
+  outcome(solved) + reachable(way_out)
 }

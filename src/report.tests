@@ -70,6 +70,20 @@ test "every figure in the report is finite, however large or small the amounts" 
   expect not report.lower_ascii().contains("inf") and not report.lower_ascii().contains("nan")
 }
 
+test "a line that can't be reached is left out, and the heading goes with the last" {
+  pair = Target { ph: 8.3, saturation_index: -0.0 }
+  expect reachable(WayOut {}) == ""
+  expect reachable(WayOut { lowest_index: pair })
+    == "\nWhat can be reached\n  At pH 8.300000, the lowest index is 0.000000\n"
+  expect reachable(WayOut { highest_ph: pair })
+    == "\nWhat can be reached\n  At index 0.000000, the highest pH is 8.300000\n"
+}
+
+test "a figure that's rounded to six decimals reads back from the report as it was" (step: Step) {
+  figure = (each(-1.0, 1.0) * magnitude(-7.0, 6.5, step)).round_to(6)
+  expect fixed(figure).to_float() == figure
+}
+
 test fixed {
   -0.0    => "0.000000"
   -1e-15  => "0.000000"
