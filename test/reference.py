@@ -102,6 +102,20 @@ class Model:
         lime = calcium - self.analysis["calcium_mol_per_l"]
         return {"Lime": lime, "Acid": self.net_charge(ph, lime, 0)}
 
+    def least_lime(self, ph):
+        """Returns the least lime that holds the water at this pH without a negative dose of acid."""
+        return max(-self.net_charge(ph, 0, 0) / 2, 0)
+
+    def lowest_index(self, ph):
+        return self.index(ph, self.least_lime(ph))
+
+    def highest_ph(self, index):
+        low, high = Decimal(-400), Decimal(400)
+        while high - low > Decimal("1e-12"):
+            ph = (low + high) / 2
+            low, high = (ph, high) if self.lowest_index(ph) <= index else (low, ph)
+        return ph
+
     def is_exactly_reachable(self):
         return min(self.needed().values()) >= 0
 
@@ -125,13 +139,17 @@ def check_digits(printed, exact, error=0):
     assert abs(printed - exact) <= half_unit + error, (printed, exact)
 
 
+def check_index(output, index, error):
+    if index.is_infinite():
+        assert "  Saturation index  minus infinity\n" in output
+    else:
+        check_digits(number_after("Saturation index", output), index, error)
+
+
 def check_analysis(model, output):
     ph = model.analysis["ph"]
     check_digits(number_after("pH", output), ph, ROUNDING)
-    if model.index(ph, 0).is_infinite():
-        assert "  Saturation index  minus infinity\n" in output
-    else:
-        check_digits(number_after("Saturation index", output), model.index(ph, 0), ROUNDING)
+    check_index(output, model.index(ph, 0), ROUNDING)
 
     line = re.search(r"imbalance  (\S+) eq/L \((\S+)%\), (.*)", output)
     imbalance, percent, carried = line.groups()
@@ -193,7 +211,7 @@ def check_treated_water(model, output, lime, acid):
     ph = -(number_after("H+", output) * model.gamma["hydrogen"]).log10()
     assert abs(ph - model.target["ph"]) <= TARGET_TOLERANCE, ph
     check_digits(number_after("pH", output), ph, 10 * ROUNDING)
-    check_digits(number_after("Saturation index", output), model.index(ph, lime), 10 * ROUNDING)
+    check_index(output, model.index(ph, lime), 10 * ROUNDING)
 
     rounding = 20 * ROUNDING * model.buffer(ph)  # That pH is only as sure as the digits of H+.
     assert abs(model.net_charge(ph, lime, acid)) <= CHARGE_TOLERANCE + rounding
@@ -225,15 +243,37 @@ def check_refusal(model, output):
     return obstacles
 
 
+def with_target(problem, ph, index):
+    return {**problem, "target": {"ph": ph, "saturation_index": index}}
+
+
+def check_way_out(problem, model, output):
+    """Checks that each pair is right and gets doses, or is left out because it wouldn't get any."""
+    ph, index = model.target["ph"], model.target["saturation_index"]
+    lines = ""
+    for form, pair in [
+        ("  At pH {0}, the lowest index is {1}\n", (ph, model.lowest_index(ph))),
+        ("  At index {1}, the highest pH is {0}\n", (model.highest_ph(index), index)),
+    ]:
+        figures = [f"{round(figure, 6) + 0:.6f}" for figure in pair]
+        copied = run_program(json.dumps(with_target(problem, *map(float, figures))))
+        assert copied.returncode in {0, 3}, figures
+        if copied.returncode == 0:
+            lines += form.format(*figures)
+    assert output.partition("\n\n")[2] == (lines and f"What can be reached\n{lines}"), lines
+
+
 def check_beyond_precision(model):
     """Checks that floats really couldn't confirm the doses. A refusal needs no such precision."""
     needed = model.needed()
     assert min(needed.values()) >= 0, needed
+    check_too_extreme(model, model.target["ph"], needed["Lime"], needed["Acid"])
 
+
+def check_too_extreme(model, ph, lime, acid):
     # With 16 digits, a balance of 1e-10 eq/L can't be seen in thousands of equivalents, and nor can
     # a pH to 1e-6 where the charges are ten million times the buffer.
-    ph = model.target["ph"]
-    charges = model.gross_charge(ph, needed["Lime"], needed["Acid"]) + abs(model.imbalance)
+    charges = model.gross_charge(ph, lime, acid) + abs(model.imbalance)
     assert charges >= 5000 or charges / model.buffer(ph) >= 10**7, (charges, model.buffer(ph))
 
 
@@ -276,7 +316,12 @@ def check(problem):
             check_doses(model, answer)
             return "reached"
         assert run.returncode == 1
-        return " and ".join(check_refusal(model, answer))
+        obstacles = check_refusal(model, answer)
+        if obstacles == ["Carbonate"]:
+            assert "What can be reached" not in answer
+        else:
+            check_way_out(problem, model, answer)
+        return " and ".join(obstacles)
     except AssertionError:
         print(text[:2000], run.stdout, run.stderr, sep="\n")
         raise
@@ -485,4 +530,5 @@ def main():
         assert {"reached", "beyond precision"} <= answers, answers
 
 
-main()
+if __name__ == "__main__":
+    main()
