@@ -17,7 +17,16 @@ fn NumberOrRange.as_range(self) -> Range {
 
 pub data Targets { ph: NumberOrRange, saturation_index: NumberOrRange }
 
+spec fn means(given: NumberOrRange, range: Range) -> Bool {
+  match given {
+    :number(number) => range.min == number and range.max == number
+    :range(written) => identical(range, written)
+  }
+}
+
 pub fn Targets.ranges(self) -> Ranges {
+  claim means(@ph, result.ph) and means(@saturation_index, result.saturation_index)
+
   Ranges { ph: @ph.as_range(), saturation_index: @saturation_index.as_range() }
 }
 

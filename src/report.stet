@@ -169,7 +169,7 @@ fn reachable(way_out: WayOut) -> Text {
 }
 
 pub fn answer(solved: Outcome, way_out: WayOut) -> Text {
-  claim result.starts_with(outcome(solved)) and result.ends_with(reachable(way_out))
+  claim result == outcome(solved) + reachable(way_out)
 
   outcome(solved) + reachable(way_out)
 }
