@@ -214,4 +214,13 @@ pub proof fn imbalance_never_changes_answer(
       and solve(equilibria, y.water, ranges) returns outcome {
     outcome is :reached(second) and identical(first.doses, second.doses)
   }
+
+  // Both waters are approached in the same way, and any corner gets the same doses in each.
+  if RawWater(equilibria, a) returns x and RawWater(equilibria, b) returns y {
+    prove identical(x.water.without_bystanders(), y.water.without_bystanders())
+    chosen = approach(equilibria, x.water.without_bystanders(), ranges)
+    if chosen is :as_numbers(corner) | :both_chemicals(corner) {
+      dosing.imbalance_never_changes_answer(equilibria, a, b, corner)
+    }
+  }
 }
