@@ -1,7 +1,7 @@
 # limedose
 
 Calculates the doses of lime and strong acid that bring water to a target pH and calcium carbonate
-saturation index, or says which chemical makes that impossible.
+saturation index, or says which chemical makes that impossible. Either target may be a range.
 
     stet build -o tmp/limedose
     tmp/limedose examples/soft-water.json
@@ -21,13 +21,37 @@ The [report](examples/soft-water.txt) begins like this, and goes on to list the 
       pH                8.300000
       Saturation index  0.200000
 
-A file of `-` is standard input. The same water can't have that pH with an index of 0:
+To work to a band, give ranges, as [examples/band.json](examples/band.json) does for the same water:
+
+    "target": {"ph": {"min": 7.5, "max": 8.5}, "saturation_index": {"min": 0, "max": 0.3}},
+
+You get the least lime and the least acid that land inside both, which here is lime alone:
+
+    Doses
+      Lime  6.9018246037996328e-05 mol/L (5.114 mg/L as Ca(OH)2)
+      Acid  0.0000000000000000e+00 eq/L (0.000 mg/L as HCl)
+
+    Treated water, solved forward from the doses
+      pH                8.232788
+      Saturation index  0.000000
+
+The least doses land on a range's edge, as this index does. If you want a margin, narrow the range.
+
+A file of `-` is standard input. The same water can't have a pH of 8.3 with an index of 0:
 
     sed 's/"saturation_index": 0.2/"saturation_index": 0/' examples/soft-water.json | tmp/limedose -
 
     No doses can reach these targets.
       Acid is an obstacle: it would take -1.3888137225875538e-04 eq/L (-5.064 mg/L as HCl).
         The lime that the targets allow leaves the pH too low, and acid only lowers it.
+
+    What can be reached
+      At pH 8.300000, the lowest index is 0.069249
+      At index 0.000000, the highest pH is 8.232788
+
+Either line's pair gets doses if you copy it as your targets. For ranges, the first line starts from
+the pH's `min` and the second from the index's `max`. A line is left out if its numbers are too
+extreme to get doses.
 
 | Exit code | Meaning |
 |-|-|
@@ -39,14 +63,15 @@ A file of `-` is standard input. The same water can't have that pH with an index
 
 ## Input
 
-Copy [examples/soft-water.json](examples/soft-water.json). Every field is required, and an unknown
-one is an error.
+Copy [examples/soft-water.json](examples/soft-water.json). Every field is required, apart from a
+range's ends, and an unknown one is an error.
 
 | Section | Fields |
 |-|-|
 | `analysis` | `ph`, `calcium_mol_per_l`, `total_carbonate_mol_per_l` (CO2, H2CO3, HCO3- and CO3-- together, which isn't alkalinity) and `other_ions` |
 | each of `other_ions` | `name`, a whole signed `charge`, and `mol_per_l`. These only carry charge, so leave out calcium and the carbonates. The list may be empty |
-| `target` | `ph` and `saturation_index` |
+| `target` | `ph` and `saturation_index`, each a number or a range |
+| a range | `min` and `max`, which count as inside. One that's left out sets no limit, so `{}` allows any value. `min` can't be above `max`, and equal ends are the same as that number |
 | `constants` | `pk1` and `pk2` of carbonic acid, `pkw` of water and `pksp` of calcium carbonate. Each is -log10 of the constant in activities, such as 8.48 |
 | `activity_coefficients` | `hydrogen`, `hydroxide`, `carbonic_acid`, `bicarbonate`, `carbonate` and `calcium`, each above 0 |
 
@@ -81,6 +106,17 @@ those that come closest, which are of one chemical. Water that's already that cl
 So targets that are copied from a report's six decimals aren't refused. Doses always meet both
 targets within 1e-6, and if none can, you're refused.
 
+For ranges, both doses rise with the index and fall with the pH, so the same doses have the least of
+each:
+
+- Water that's already inside both gets exactly 0 of each.
+- If one chemical will do, you get the least of it that lands, and exactly 0 of the other.
+- If it takes both, you get the report for the pH's `max` and the index's `min` as numbers.
+- If no doses land inside both, you get the answer for the pH's `min` and the index's `max` as
+  numbers: doses if they come close enough, and else the refusal.
+- An index of minus infinity is inside any range with no `min`. So water with no carbonate is dosed
+  for its pH alone, unless the index has a `min`, when it's refused.
+
 Your activity coefficients are used both before and after treatment. If the doses are large enough
 to change the ionic strength much, they'll be less accurate.
 
@@ -89,9 +125,14 @@ to change the ionic strength much, they'll be less accurate.
 **Proved:**
 - The solver never gives a negative dose. When it refuses, a dose that it worked out is negative or
   the water has no carbonate.
-- If neither of the exact doses that it works out is negative, it gives no others. Otherwise, water
-  that's already within 5e-7 of both targets is never blamed on a chemical, and any doses that it's
-  given are exactly 0.
+- For two numbers, if neither of the exact doses that it works out is negative, it gives no others.
+  Otherwise, water that's already within 5e-7 of both is never blamed on a chemical, and any doses
+  that it's given are exactly 0. Two ranges with equal ends get the same answer as those numbers.
+- For other ranges, water that's already inside both is never blamed on lime or acid, and any doses
+  that it's given are exactly 0.
+- Ranges only get both chemicals as two of their ends would as numbers. Lime or acid is only blamed
+  as it would be for the pH's `min` and the index's `max`. Carbonate is blamed just when the water
+  has none and the index is a number or has a `min`.
 - A refusal for a negative dose names each chemical whose dose is below 0, and not one whose dose is
   0 or more.
 - The inert ion cancels exactly the imbalance that's reported, and the report rightly calls it an
@@ -118,12 +159,16 @@ to change the ionic strength much, they'll be less accurate.
 
 **Checked on every run,** and proved not to be skipped. If a check fails, the program exits with 3.
 - Before any doses are given, the program solves forward from them, without looking at the targets.
-  The pH and the index must be within 1e-6 of the targets, and the ions' charges, with the inert
-  ion that was reported, must balance within 1e-10 eq/L.
+  The pH and the index must be within 1e-6 of the numbers or ranges, and the ions' charges, with the
+  inert ion that was reported, must balance within 1e-10 eq/L.
+- Unless they're the doses for two of the ranges' ends, lime must stop within 1e-6 of a `min`, and
+  acid within 1e-6 of a `max`. Lime below 1e-307 mol/L is let off.
 - Before lime or acid is blamed, the program tries the water at the target pH. For lime, the index
   must be too high with none added. For acid, there must be too little positive charge with none
   added, even with more calcium than the index allows. One of the two must also hold for a pH that's
   lower and an index that's higher, each by at least 5e-7.
+- Each pair that a refusal offers is solved first, and must get doses. If it doesn't, its line is
+  left out, and the exit code is still 1.
 
 The proofs stop at logarithms and powers. The checks use the solver's own formulas for the species
 and the index, so a mistake in those would pass them. That a refusal's check rules out all doses
@@ -135,6 +180,10 @@ acid lowers the net charge, and a higher pH raises the index and lowers the net 
   doses are right. test/reference.py compares every figure in the report, and each obstacle, with a
   separate model in 60-digit arithmetic.
 - That targets get doses whenever some come within 5e-7 of both, and that the search finds those.
+- That no doses that land in both ranges use less lime or less acid, and that one chemical is used
+  whenever it will do. test/ranges.py looks for such doses in the same model.
+- That a refusal's pairs are the lowest index and the highest pH, that they're printed as they were
+  solved, and that a line is only left out if it would get no doses.
 - That the checks allow for rounding, so that numbers too extreme for a float get no answer and not
   a wrong one. The allowances are estimates, and not proved bounds.
 - That the program doesn't give up needlessly. Ordinary water never exits with 3. For pH -1 to 15

@@ -22,9 +22,13 @@ example=$(dirname "$0")/../examples/soft-water.json
 expect_exit 0 "$PROGRAM" "$example"
 diff "${example%.json}.txt" out
 
+expect_exit 0 "$PROGRAM" "$(dirname "$0")/../examples/band.json"
+expect_text out '(5.114 mg/L as Ca(OH)2)'
+
 sed 's/"saturation_index": 0.2/"saturation_index": 0/' "$example" > unreachable.json
 expect_exit 1 "$PROGRAM" - < unreachable.json
 expect_text out 'Acid is an obstacle'
+expect_text out 'At index 0.000000, the highest pH is 8.232788'
 
 expect_exit 2 "$PROGRAM" missing
 expect_text err 'no such file or folder'
