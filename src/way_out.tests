@@ -19,6 +19,11 @@ fn is_refused(water: Water, target: Target) -> Bool {
   dosing.solve(equilibria(), water, target) is :negative_dose(_)
 }
 
+// Both figures have to move, since doses that come close enough in both aren't refused.
+fn just_beyond(pair: Target) -> Target {
+  Target { ph: pair.ph + 2e-6, saturation_index: pair.saturation_index - 2e-6 }
+}
+
 test "each pair keeps one target, and is as far as the other can go" (
   sample: Sample,
   has_calcium: Bool,
@@ -30,20 +35,20 @@ test "each pair keeps one target, and is as far as the other can go" (
   water = water_of(analysis)
 
   // Water with no calcium can have any index at or below its own pH.
-  target_ph = between(if has_calcium { 4.0 } else { analysis.ph + 0.01 }, 12.5, ph)
-  index = edge.lowest_index(equilibria(), water, target_ph) - between(1e-4, 3.0, shortfall)
-  way_out = way_out_of(water, Target { ph: target_ph, saturation_index: index })
+  edge_ph = between(if has_calcium { 4.0 } else { analysis.ph + 0.01 }, 12.5, ph)
+  index = edge.lowest_index(equilibria(), water, edge_ph) - between(0.0, 3.0, shortfall)
+  target = just_beyond(Target { ph: edge_ph, saturation_index: index })
+  expect is_refused(water, target)
+  way_out = way_out_of(water, target)
 
   lowest = way_out.lowest_index else panic("there's no lowest index")
-  expect lowest.ph == target_ph.round_to(6) and not is_refused(water, lowest)
-  expect is_refused(water, Target {
-    ph: target_ph,
-    saturation_index: lowest.saturation_index - 1e-4,
-  })
+  expect lowest.ph == target.ph.round_to(6) and not is_refused(water, lowest)
+  expect is_refused(water, just_beyond(lowest))
 
   highest = way_out.highest_ph else panic("there's no highest pH")
-  expect highest.saturation_index == index.round_to(6) and not is_refused(water, highest)
-  expect is_refused(water, Target { ph: highest.ph + 1e-5, saturation_index: index })
+  expect highest.saturation_index == target.saturation_index.round_to(6)
+    and not is_refused(water, highest)
+  expect is_refused(water, just_beyond(highest))
 }
 
 test "doses, and a refusal for no carbonate, have no way out" {
