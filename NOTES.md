@@ -26,8 +26,8 @@ A target is a number or a range, and a range's ends count as inside it.
 - If the doses that meet two numbers exactly are 0 or more, they're the ones that are given.
   Otherwise, water that's within 6e-7 of both gets exactly 0 of each. Other water gets the dose of
   one chemical that comes closest, if that's within 6e-7 of both, and is refused if it isn't.
-- A number that's paired with a range is a range with equal ends. Water that's outside a range by
-  more than rounding is dosed to its edge, however small the dose.
+- A number that's paired with a range is a range with equal ends. If any doses land inside both
+  ranges, water that's outside one by more than rounding gets them, however small they are.
 - An end may be any finite number, however far off, and `null` isn't one.
 - Water with no calcium needs some lime for any index with a `min`. If that's less than a float
   holds, it gets 2.2e-308 mol/L.

@@ -1,9 +1,9 @@
 #!/usr/bin/env python3
 """Checks the built program's answers for ranges against the model in reference.py.
 
-This doesn't work out the least doses as the program does. It tries rival doses at many pH values, and
-looks for some that land in both ranges with less of a chemical. To try more cases than usual, pass
-their number.
+This doesn't work out the least doses as the program does. It tries rival doses at many pH values,
+and looks for some that land in both ranges with less of a chemical. To try more cases than usual,
+pass their number.
 """
 import json
 import random
@@ -62,7 +62,8 @@ def check_least_doses(model, output):
 
     model.target["ph"] = ph
     check_treated_water(model, output, lime, acid)
-    return " and ".join(name for name, dose in [("lime", lime), ("acid", acid)] if dose) or "nothing"
+    given = [name for name, dose in [("lime", lime), ("acid", acid)] if dose > 0]
+    return " and ".join(given) or "nothing"
 
 
 def check_beyond_precision(model):

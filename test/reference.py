@@ -103,7 +103,7 @@ class Model:
         return {"Lime": lime, "Acid": self.net_charge(ph, lime, 0)}
 
     def least_lime(self, ph):
-        """Returns the least lime that holds the water at this pH without a negative dose of acid."""
+        """Returns the least lime that holds the water at this pH with no negative dose of acid."""
         return max(-self.net_charge(ph, 0, 0) / 2, 0)
 
     def lowest_index(self, ph):
