@@ -2,13 +2,20 @@
 
 ## Open questions about the spec
 
-None.
+- With `--step`, rounding up can take the water off its targets. It nearly always does when a target
+  is a number, and it can for ranges: the example's band with `--step 1` would get 6 mg/L of lime,
+  and a pH above 8.5. The ticket only waives the least doses, so rule 1 stands, and these count as
+  doses that can't be given in steps. Should other multiples of the step be tried first, or should a
+  miss be allowed?
+- Should exit 3 get the warning that names `--step`? It has no doses to put in steps, so for now it's
+  the same with the option as without it.
 
 ## Rules that must always hold
 
 A target is a number or a range, and a range's ends count as inside it.
 
 1. The doses that I'm given, solved forward, bring my water to within 1e-6 of both of my targets.
+   That goes for doses in steps too.
 2. Positive and negative charges in the treated water balance within 1e-10 eq/L.
 3. I'm never told to add a negative dose. If no doses of 0 or more come within 1e-6 of both targets,
    I'm refused and told which chemical is the obstacle.
@@ -18,8 +25,9 @@ A target is a number or a range, and a range's ends count as inside it.
 6. Treatment adds only what's dosed: no carbonate comes or goes, and calcium rises by just the lime.
 7. A warning never changes the report or the exit code, even if it can't be written.
 8. No doses that land inside both of my ranges use less lime than mine, or less acid, beyond
-   rounding.
+   rounding. With `--step`, mine are those least doses, each rounded up by less than a step.
 9. Either pair that a refusal says can be reached gets doses when I copy it as my targets.
+10. The pH and the index in the short report are those that its doses give, as they're printed.
 
 ## Other rules
 
@@ -58,6 +66,10 @@ A target is a number or a range, and a range's ends count as inside it.
 - An imbalance that passes 10% by no more than 1e-14 of the charges is at the limit but for
   rounding, and gets no warning.
 - With exit 3, the imbalance gets a warning only if the analysis could be worked out. With exit 4,
-  the lime gets none, since it wasn't given.
+  the lime and `--step` get none, since no doses were given.
+- A step is read as an exact decimal, so `.5`, `0.5000` and `5e-1` are all 0.5.
+- Any dose above 0, however small, is rounded up to at least one step.
+- A mole of lime is 74,093 mg, and an equivalent of acid is 36,461 mg. So 148.186 mg/L of lime is
+  exactly at its warning's limit.
 - If several other ions have to leave `other_ions`, the error names the first.
 - Help that can't be written exits with the runtime's 101, and not with 4.
