@@ -33,10 +33,21 @@ fn Range.admits(self, x: F64, miss: F64) -> Bool {
     and (if @max is some(high) { x - high <= miss } else { true })
 }
 
+// How far x is outside, which is 0 if it's inside.
+fn Range.miss(self, x: F64) -> F64 {
+  if @min is some(low) and x < low { return low - x }
+  if @max is some(high) and x > high { return x - high }
+  0.0
+}
+
 pub data Ranges { ph: Range, saturation_index: Range }
 
-fn Ranges.admit(self, water: Water, miss: F64) -> Bool {
+pub fn Ranges.admit(self, water: Water, miss: F64) -> Bool {
   @ph.admits(water.ph, miss) and @saturation_index.admits(water.saturation_index, miss)
+}
+
+pub fn Ranges.miss(self, water: Water) -> F64 {
+  max(@ph.miss(water.ph), @saturation_index.miss(water.saturation_index))
 }
 
 // If this corner takes a negative dose, so does all the rest.

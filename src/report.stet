@@ -2,11 +2,8 @@
 import printf
 import unicode
 import ./dosing { Outcome, Plan }
-import ./water { Doses, RawWater, Water }
+import ./water { Doses, RawWater, Water, acid_mg_per_eq, lime_mg_per_mol }
 import ./way_out { WayOut }
-
-const lime_mg_per_mol = 74_093.0  // Ca(OH)2
-const acid_mg_per_eq = 36_461.0   // HCl
 
 fn scientific(x: F64, places: Size) -> Text { printf.format_double(x, 'e', places) }
 

@@ -211,6 +211,9 @@ pub fn RawWater.new(equilibria: Equilibria, analysis: Analysis) -> RawWater {
 // A dose per liter: lime in moles of Ca(OH)2, and strong acid in equivalents.
 pub data Doses { lime: F64, acid: F64 }
 
+pub const lime_mg_per_mol = 74_093.0  // Ca(OH)2
+pub const acid_mg_per_eq = 36_461.0   // HCl
+
 // Solves forward: adds the doses, and finds the pH at which the charges balance.
 pub fn Water.dosed(self, equilibria: Equilibria, doses: Doses) -> Water {
   // Treatment adds only what's dosed, and the inert ion is carried through it.

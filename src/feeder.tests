@@ -1,0 +1,99 @@
+import ./analysis { Analysis }
+import ./ranges { Range }
+import ./samples { Sample, coefficients, constants, magnitude, soft_water }
+import ./water { RawWater }
+
+fn equilibria() -> Equilibria { Equilibria(constants, coefficients) }
+fn water_of(analysis: Analysis) -> Water { RawWater(equilibria(), analysis).water }
+
+fn stepping_for(analysis: Analysis, ph: Range, saturation_index: Range, step: Step?) -> Stepping {
+  (raw, wanted) = (water_of(analysis), Ranges { ph, saturation_index })
+  round_up(equilibria(), raw, wanted, ranges.solve(equilibria(), raw, wanted), step)
+}
+
+test "a dose goes up to the next step, and stays if it's on one" {
+  expect rounded_up(0.0, lime_mg_per_mol, 0.5) == 0 and rounded_up(-0.0, lime_mg_per_mol, 0.5) == 0
+  expect rounded_up(F64.smallest_normal(), lime_mg_per_mol, 0.5) == 0.5
+  expect rounded_up(6.9e-5, lime_mg_per_mol, 0.5) == 5.5
+  expect rounded_up(0.002, lime_mg_per_mol, 0.001) == 148.186
+  expect rounded_up(0.00200000000001, lime_mg_per_mol, 0.001) == 148.187
+  expect rounded_up(1000.0, acid_mg_per_eq, 100) == 36_461_000
+  expect rounded_up(1e300, acid_mg_per_eq, 100) fails BeyondPrecision {}
+}
+
+fn is_next_step(setting: MgPerL, mg_per_l: F64, step: Step) -> Bool {
+  setting % step == 0 and F64(setting - step) < mg_per_l <= F64(setting) * (1.0 + 1e-15)
+}
+
+test "doses that can't overshoot are always given in steps, with the water that they give" (
+  sample: Sample,
+  rise: samples.Step,
+  step: Step,
+) {
+  raw = water_of(sample.analysis())
+  change = magnitude(-5.0, 0.0, rise)
+  wanted = each(
+    Ranges { ph: Range { min: raw.ph + change }, saturation_index: Range {} },
+    Ranges { ph: Range {}, saturation_index: Range { max: raw.saturation_index - change } },
+  )
+
+  :reached(least) = ranges.solve(equilibria(), raw, wanted) else panic("it was refused")
+  :in_steps(set) =
+    round_up(equilibria(), raw, wanted, :reached(least), step) else panic("it isn't in steps")
+  expect is_next_step(set.lime, least.doses.lime * 74_093.0, step)
+  expect is_next_step(set.acid, least.doses.acid * 36_461.0, step)
+
+  printed = Doses { lime: F64(set.lime) / 74_093.0, acid: F64(set.acid) / 36_461.0 }
+  expect set.plan.treated.ph.is_near(raw.dosed(equilibria(), printed).ph, 1e-8)
+}
+
+test "steps are given just while they leave the water within 1e-6 of both targets" {
+  excess = each(-1.0e-6, 0.0, 6e-7, 9.99e-7, 1.001e-6, 0.01)
+  from = Range { min: 7.5 }
+  :in_steps(set) = stepping_for(soft_water, from, Range {}, 1) else panic("it isn't in steps")
+  treated = set.plan.treated
+  (ph, index) = each(
+    (Range { ..from, max: treated.ph - excess }, Range {}),
+    (from, Range { max: treated.saturation_index - excess }),
+  )
+
+  expected: Stepping = if excess < 1e-6 { :in_steps(set) } else { :off_target }
+  expect stepping_for(soft_water, ph, index, 1) == expected
+}
+
+test "acid that's rounded up can't take the water below a min" {
+  (ph, index) =
+    each((Range { min: 6.9, max: 7.0 }, Range {}), (Range { max: 7.0 }, Range { min: -1.5 }))
+
+  expect stepping_for(soft_water, ph, index, 0.1) is :in_steps(_)
+  expect stepping_for(soft_water, ph, index, 10) == :off_target
+}
+
+test "water with no carbonate, or no calcium, is dosed in steps" {
+  analysis = each(
+    Analysis { ..soft_water, total_carbonate_mol_per_l: 0.0 },
+    Analysis { ..soft_water, calcium_mol_per_l: 0.0 },
+  )
+
+  :in_steps(set) = stepping_for(analysis, Range { max: 7.0 }, Range { max: 0.0 }, 5)
+    else panic("it isn't in steps")
+  expect set.lime == 0 and set.acid == 5 and not set.plan.treated.saturation_index.is_finite()
+}
+
+// 4.007 mg/L of acid takes this water to pH 7, where it has almost no buffer for all its calcium.
+test "steps whose pH can't be confirmed are too extreme" {
+  brine = Analysis {
+    ph: 10.0,
+    calcium_mol_per_l: 20.0,
+    total_carbonate_mol_per_l: 0.0,
+    other_ions: [],
+  }
+
+  expect stepping_for(brine, Range { max: 9.5 }, Range {}, 1) is :in_steps(_)
+  expect stepping_for(brine, Range { max: 9.5 }, Range {}, 4.007) == :too_extreme
+}
+
+test "nothing is rounded without a step, or without doses" {
+  expect stepping_for(soft_water, Range { min: 7.5 }, Range {}, none) == :not_needed
+  expect stepping_for(soft_water, Range { min: 9.0 }, Range { max: -1.0 }, 1) == :not_needed
+}
