@@ -20,6 +20,11 @@ pub type Stepping =
   | off_target
   | too_extreme
 
+// The outcome as the operator gets it.
+pub fn Stepping.applied_to(self, solved: Outcome) -> Outcome {
+  if self is :in_steps(settings) { :reached(settings.plan) } else { solved }
+}
+
 fn rounded_up(dose: F64, mg_per_mol: F64, step: Step) -> MgPerL {
   thousandths = (dose * (mg_per_mol * 1000.0)).ceil().to_int(0, Int.max_value() - step.units)
     else fail BeyondPrecision {}

@@ -3,20 +3,23 @@ must not panic
 import cli
 import io
 import json
+import ./dosing { Outcome }
 import ./equilibrium { BeyondPrecision, Equilibria }
+import ./feeder
 import ./problem
 import ./ranges
 import ./report
 import ./warnings
-import ./water { RawWater }
+import ./water { RawWater, Water }
 import ./way_out
 
 // Calculates the lime and acid doses that bring water to a target pH and saturation index.
 data Options {
   file: cli.FileOrDash,  // the analysis, targets and constants, as JSON (- for standard input)
+  step: feeder.Step?,  // round doses up to a multiple of MG mg/L (0.001 to 100), in a short report
 }
 
-Options is cli.Cli { file as "FILE" }
+Options is cli.Cli { file as "FILE", step as "--step MG" }
 
 const exit_reached: u8 = 0
 const exit_refused: u8 = 1
@@ -36,6 +39,20 @@ fn warn(lines: [Text]) {
   claim never uses Stdout
 
   for line in lines { io.print_error("limedose: warning: {line}") }
+}
+
+spec fn answer_for(
+  equilibria: Equilibria,
+  water: Water,
+  target: ranges.Ranges,
+  outcome: Outcome,
+  step: feeder.Step?,
+) -> Text {
+  report.answer(
+    outcome,
+    way_out.find(equilibria, water, target, outcome),
+    feeder.round_up(equilibria, water, target, outcome, step),
+  )
 }
 
 fn run(options: Options) -> u8 {
@@ -59,7 +76,7 @@ fn run(options: Options) -> u8 {
 
   // Once the solver has answered, only the printing can fail.
   claim after ranges.solve(equilibria, water, target) returned outcome {
-    print("\n{report.answer(outcome, way_out.find(equilibria, water, target, outcome))}") called
+    print("\n{answer_for(equilibria, water, target, outcome, options.step)}") called
   }
 
   // What follows it is the solver's answer, with an exit code of 0 for doses and 1 for a refusal.
@@ -67,7 +84,7 @@ fn run(options: Options) -> u8 {
     any ranges.solve(equilibria, water, target) returned outcome {
       result == (if outcome is :reached(_) { 0 } else { 1 })
         and io.printed() is some(text)
-        and text.ends_with(report.answer(outcome, way_out.find(equilibria, water, target, outcome)))
+        and text.ends_with(answer_for(equilibria, water, target, outcome, options.step))
     }
   }
 
@@ -81,8 +98,11 @@ fn run(options: Options) -> u8 {
 
   target = given.target.ranges()
   outcome = ranges.solve(equilibria, raw.water, target)
-  print("\n{report.answer(outcome, way_out.find(equilibria, raw.water, target, outcome))}")
-  warn(warnings.about_doses(outcome))
+  stepping = feeder.round_up(equilibria, raw.water, target, outcome, options.step)
+  reachable = way_out.find(equilibria, raw.water, target, outcome)
+  print("\n{report.answer(outcome, reachable, stepping)}")
+  warn(warnings.about_doses(stepping.applied_to(outcome)))
+  warn(warnings.about_steps(stepping))
   if outcome is :reached(_) { exit_reached } else { exit_refused }
 }
 

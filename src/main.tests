@@ -431,6 +431,134 @@ test "bad input gets no warnings" with scenarios {
   })
 }
 
+fn with_targets(input: Str, ph: Str, index: Str) -> Text {
+  input.replace(`8.3, "saturation_index": 0.2`, "{ph}, \"saturation_index\": {index}")
+}
+
+fn short_report(lime: Str, acid: Str, ph: F64, index: F64) -> Text {
+  "\nDoses\n  Lime  {lime} mg/L as Ca(OH)2\n  Acid  {acid} mg/L as HCl\n{treated_section(ph, index)}"
+}
+
+const band = (`{"min": 7.5, "max": 8.5}`, `{"min": 0, "max": 0.3}`)
+
+test "with a step, each dose is rounded up, in a short report" with scenarios {
+  (step, (ph, index), report) = each(
+    ("0.5", band, short_report("5.500", "0.000", 8.395573, 0.167383)),
+    ("0.25", (`{}`, `{"max": -1.5}`), short_report("0.000", "4.250", 6.88875, -1.508384)),
+    (
+      "1",
+      (`{"min": 7.2, "max": 8.1}`, `{"min": 0, "max": 0.5}`),
+      short_report("18.000", "13.000", 8.098031, 0.001398),
+    ),
+    (
+      "2",
+      (`{"min": 7, "max": 9}`, `{"min": -1.5, "max": 0}`),
+      short_report("0.000", "0.000", 7.2, -1.147024),
+    ),
+    ("100", ("7.2", "-1.147024"), short_report("0.000", "0.000", 7.2, -1.147024)),
+  )
+
+  with_tool(() => {
+    expect run_command("--step {step} -", with_targets(example(), ph, index))
+      == CommandResult { stdout: analysis_section + report }
+  })
+}
+
+test "a step is the same however it's spelled" with scenarios {
+  option = each("--step .5", "--step 0.50000", "--step 5e-1", "--step=0.5")
+  with_tool(() => {
+    input = with_targets(example(), band.0, band.1)
+    expect run_command("- {option}", input) == run_command("--step 0.5 -", input)
+  })
+}
+
+test "a bad step exits with 2, prints no report and names the option" with scenarios {
+  step = each("0", "0.0125", "0.0005", "100.001", "-0.5", "0.5000000000000000001", "nan", "1mg", "")
+  with_tool(() => {
+    run = run_command("water.json --step {step}")
+    expect run.exit_code == 2 and run.stdout == "" and run.stderr.starts_with("limedose: --step")
+  })
+}
+
+fn sour_water() -> Text {
+  example().replace("7.2", "5.8").replace("0.0004", "0.0006").replace("0.0012", "0.0064")
+}
+
+// The least lime here is just under 148.186 mg/L, which is 0.002 mol/L.
+test "the lime's warning goes by the dose in steps" with scenarios {
+  (step, lime, stderr) = each(
+    ("5", "150.000", lime_warning),
+    ("74.093", "148.186", ""),
+    ("74.094", "148.188", lime_warning),
+  )
+
+  with_tool(() => {
+    input = with_targets(sour_water(), `{"min": 7.05, "max": 8}`, `{}`)
+    expect run_command("-", input).stderr == ""
+    run = run_command("--step {step} -", input)
+    expect run.exit_code == 0 and run.stderr == stderr and run.stdout.contains("Lime  {lime} mg/L")
+    if step == "5" {
+      expect run.stdout.ends_with(short_report(lime, "0.000", 7.120014, 0.306862))
+    }
+  })
+}
+
+// Checks that the step changes nothing, but for one more warning at the end.
+fn expect_unstepped(input: Str, step: Str, warning: Str) {
+  usual = run_command("-", input)
+  expect usual.exit_code == 0
+  expect run_command("--step {step} -", input)
+    == CommandResult { ..usual, stderr: usual.stderr + warning }
+}
+
+const off_target_warning = "limedose: warning: --step wasn't used, since the rounded doses would miss the targets. Try a smaller step, or wider ranges\n"
+
+test "steps that would miss the targets get the long report, and a last warning" with scenarios {
+  (input, step) = each(
+    (with_targets(example(), band.0, band.1), "1"),
+    (with_targets(example(), `{"min": 7.5, "max": 8.3}`, `{"min": 0.2}`), "0.5"),
+    (example(), "0.001"),
+    (with_targets(example(), "7.5", "0.2"), "0.5"),  // The least lime gets its warning.
+    (with_targets(sour_water(), `{"min": 7.05, "max": 7.1}`, `{}`), "5"),  // Here it gets none.
+  )
+
+  with_tool(() => expect_unstepped(input, step, off_target_warning))
+}
+
+test "steps that are too extreme get the long report, and a last warning" with scenarios {
+  brine = example().replace("7.2", "10").replace("0.0004", "20").replace("0.0012", "0")
+  with_tool(
+    () => expect_unstepped(
+      with_targets(brine, `{"max": 9.5}`, `{}`),
+      "3.879",
+      "limedose: warning: --step wasn't used, since the numbers are too extreme to confirm the rounded doses\n",
+    )
+  )
+}
+
+test "an answer with no doses is the same with a step" with scenarios {
+  (input, exit_code) = each(
+    (with_targets(example(), "8.3", "0"), 1),
+    (example().replace("0.0012", "0"), 1),
+    (example().replace("0.0004", "0.4"), 1),
+    (with_targets(example(), "8", "30"), 3),
+  )
+
+  with_tool(() => {
+    run = run_command("--step 0.5 -", input)
+    expect run.exit_code == exit_code and run == run_command("-", input)
+  })
+}
+
+test "doses in steps keep the input's warnings" with scenarios {
+  with_tool(() => {
+    input = with_targets(example().replace("0.0003", "0.003"), band.0, band.1)
+    run = run_command("--step 0.5 -", input)
+    expect run.stderr == imbalance_warning
+    expect run.stdout.ends_with(short_report("5.500", "0.000", 8.395573, 0.167383))
+  })
+}
+
 test "lost output exits with 4" with scenarios {
   with_tool(() => {
     process = start_command("water.json")

@@ -2,6 +2,7 @@
 import printf
 import unicode
 import ./dosing { Outcome, Plan }
+import ./feeder { Settings, Stepping }
 import ./water { Doses, RawWater, Water, acid_mg_per_eq, lime_mg_per_mol }
 import ./way_out { WayOut }
 
@@ -82,17 +83,33 @@ fn composition(water: Water) -> Text {
   unicode.format_table(rows, [:left, :right])
 }
 
+fn treated_text(treated: Water) -> Text {
+  """
+    Treated water, solved forward from the doses
+      pH                {fixed(treated.ph)}
+      Saturation index  {index_text(treated.saturation_index)}
+
+    """
+}
+
 fn plan_text(plan: Plan) -> Text {
   """
     Doses
       Lime  {lime_text(plan.doses.lime)}
       Acid  {acid_text(plan.doses.acid)}
 
-    Treated water, solved forward from the doses
-      pH                {fixed(plan.treated.ph)}
-      Saturation index  {index_text(plan.treated.saturation_index)}
-
+    {treated_text(plan.treated)}
     {composition(plan.treated)}
+    """
+}
+
+fn settings_text(settings: Settings) -> Text {
+  """
+    Doses
+      Lime  {settings.lime} mg/L as Ca(OH)2
+      Acid  {settings.acid} mg/L as HCl
+
+    {treated_text(settings.plan.treated)}
     """
 }
 
@@ -165,8 +182,9 @@ fn reachable(way_out: WayOut) -> Text {
   if lines.is_empty() { "" } else { "\nWhat can be reached\n{lines}" }
 }
 
-pub fn answer(solved: Outcome, way_out: WayOut) -> Text {
-  claim result == outcome(solved) + reachable(way_out)
+pub fn answer(solved: Outcome, way_out: WayOut, stepping: Stepping) -> Text {
+  claim if stepping is not :in_steps(_) { result == outcome(solved) + reachable(way_out) }
 
+  if stepping is :in_steps(settings) { return settings_text(settings) }
   outcome(solved) + reachable(way_out)
 }

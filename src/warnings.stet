@@ -1,5 +1,6 @@
 // Numbers that are solved as written, but that the chemist should check. Each warning is one line.
 import ./dosing { Outcome }
+import ./feeder { Stepping }
 import ./problem { Problem }
 import ./water { Charges }
 
@@ -70,4 +71,17 @@ pub fn about_doses(outcome: Outcome) -> List<Text> {
   }
 
   []
+}
+
+pub fn about_steps(stepping: Stepping) -> List<Text> {
+  match stepping {
+    :not_needed | :in_steps(_) => []
+    :off_target => [
+      "--step wasn't used, since the rounded doses would miss the targets. Try a smaller step, "
+        + "or wider ranges",
+    ]
+    :too_extreme => [
+      "--step wasn't used, since the numbers are too extreme to confirm the rounded doses",
+    ]
+  }
 }

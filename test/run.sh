@@ -25,6 +25,9 @@ diff "${example%.json}.txt" out
 expect_exit 0 "$PROGRAM" "$(dirname "$0")/../examples/band.json"
 expect_text out '(5.114 mg/L as Ca(OH)2)'
 
+expect_exit 0 "$PROGRAM" --step 0.5 "$(dirname "$0")/../examples/band.json"
+expect_text out 'Lime  5.500 mg/L as Ca(OH)2'
+
 sed 's/"saturation_index": 0.2/"saturation_index": 0/' "$example" > unreachable.json
 expect_exit 1 "$PROGRAM" - < unreachable.json
 expect_text out 'Acid is an obstacle'
@@ -35,3 +38,4 @@ expect_text err 'no such file or folder'
 
 expect_exit 0 "$PROGRAM" --help
 expect_text out usage
+expect_text out '--step MG'
