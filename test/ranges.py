@@ -144,4 +144,5 @@ def main():
     assert answers == every_answer | {"beyond precision"}, answers
 
 
-main()
+if __name__ == "__main__":
+    main()

@@ -277,7 +277,8 @@ def check_too_extreme(model, ph, lime, acid):
     assert charges >= 5000 or charges / model.buffer(ph) >= 10**7, (charges, model.buffer(ph))
 
 
-def check_warnings(model, run):
+def check_warnings(model, run, lime=None):
+    """Pass the lime in mol/L if the report doesn't give it in those units."""
     amounts = "calcium_mol_per_l", "total_carbonate_mol_per_l"
     names = [
         *(name for name in amounts if model.analysis[name] > Decimal("0.05")),
@@ -286,7 +287,7 @@ def check_warnings(model, run):
     ]
     if run.stdout and abs(model.imbalance) * 10 > model.gross_charge(model.analysis["ph"], 0, 0):
         names.append("imbalance")
-    if run.returncode == 0 and number_after("Lime", run.stdout) > Decimal("0.002"):
+    if run.returncode == 0 and (lime or number_after("Lime", run.stdout)) > Decimal("0.002"):
         names.append("activity coefficients may no longer hold")
 
     lines = run.stderr.splitlines()
@@ -295,8 +296,9 @@ def check_warnings(model, run):
         assert line.startswith("limedose: warning: ") and name in line, names
 
 
-def run_program(text):
-    return subprocess.run([os.environ["PROGRAM"], "-"], input=text, capture_output=True, text=True)
+def run_program(text, *options):
+    command = [os.environ["PROGRAM"], *options, "-"]
+    return subprocess.run(command, input=text, capture_output=True, text=True)
 
 
 def check(problem):
