@@ -2,9 +2,11 @@
 //
 // The least doses land on a range's edge, so rounding them up may carry the water out of a range,
 // or off a number. The rounded doses are therefore solved forward, and checked like any others.
+part proofs/feeder
+
 import ./dosing { Outcome, Plan, exact_miss, target_tolerance }
 import ./equilibrium { BeyondPrecision, Equilibria }
-import ./ranges { Ranges }
+import ./ranges { Ranges, is_nearly_inside }
 import ./water { Doses, Water, acid_mg_per_eq, lime_mg_per_mol }
 
 // This is exact, and prints with all three places, so what's printed is what was solved.
@@ -26,8 +28,15 @@ pub fn Stepping.applied_to(self, solved: Outcome) -> Outcome {
 }
 
 fn rounded_up(dose: F64, mg_per_mol: F64, step: Step) -> MgPerL {
-  thousandths = (dose * (mg_per_mol * 1000.0)).ceil().to_int(0, Int.max_value() - step.units)
+  claim if succeeds { is_rounded_up(result, dose * (mg_per_mol * 1000.0), step) }
+  claim if succeeds and dose == 0.0 { result == 0 }
+
+  micrograms = dose * (mg_per_mol * 1000.0)
+  thousandths = micrograms.ceil().to_int(0, Int.max_value() - step.units)
     else fail BeyondPrecision {}
+  prove if dose == 0.0 { micrograms == 0.0 or micrograms.is_nan() }
+  prove if micrograms == 0.0 { micrograms.ceil() == 0.0 }
+  prove if micrograms.ceil() == 0.0 { thousandths == 0 }
   MgPerL.units(thousandths.round_up(step.units))
 }
 
@@ -64,6 +73,38 @@ pub fn round_up(
   outcome: Outcome,
   step: Step?,
 ) -> Stepping {
+  claim terminates
+  claim (result is :not_needed) == (step is none or outcome is not :reached(_))
+
+  // Each dose goes up to the next multiple of the step, and one of 0 stays 0.
+  claim if result is :in_steps(set) and outcome is :reached(least) and step is some(size) {
+    is_rounded_up(set.lime, least.doses.lime * 74_093_000.0, size)
+      and is_rounded_up(set.acid, least.doses.acid * 36_461_000.0, size)
+      and (least.doses.lime != 0.0 or set.lime == 0)
+      and (least.doses.acid != 0.0 or set.acid == 0)
+  }
+
+  // The treated water is what the settings themselves give.
+  claim if result is :in_steps(set) {
+    identical(set.plan.doses, fed(set.lime, set.acid))
+      and identical(set.plan.treated, raw.dosed(equilibria, fed(set.lime, set.acid)))
+  }
+
+  // Rounding never gives a negative dose, or water that's off target or out of balance.
+  claim if result is :in_steps(set) {
+    set.lime >= 0
+      and set.acid >= 0
+      and is_on_target(set.plan.treated, ranges)
+      and set.plan.treated.net_charge().abs() <= 1e-10
+  }
+
+  // Steps are only said to miss the targets if they do.
+  claim if result is :off_target and outcome is :reached(least) and step is some(size) {
+    rounded_up(least.doses.lime, 74_093.0, size) returns lime
+      and rounded_up(least.doses.acid, 36_461.0, size) returns acid
+      and not is_on_target(raw.dosed(equilibria, fed(lime, acid)), ranges)
+  }
+
   (:reached(plan), some(size)) = (outcome, step) else return :not_needed
   checked_steps(equilibria, raw, ranges, plan.doses, size) catch BeyondPrecision(_) { :too_extreme }
 }

@@ -88,6 +88,13 @@ fn run(options: Options) -> u8 {
     }
   }
 
+  // The lime's warning goes by the doses that were printed.
+  claim before warnings.about_doses(warned_of) {
+    any report.answer(outcome, _, stepping) returned _ {
+      identical(warned_of, if stepping is :in_steps(set) { :reached(set.plan) } else { outcome })
+    }
+  }
+
   given = problem.parse(io.reader_or_stdin(options.file.path()).read_all())
   warn(warnings.about_input(given))
 

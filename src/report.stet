@@ -185,6 +185,15 @@ fn reachable(way_out: WayOut) -> Text {
 pub fn answer(solved: Outcome, way_out: WayOut, stepping: Stepping) -> Text {
   claim if stepping is not :in_steps(_) { result == outcome(solved) + reachable(way_out) }
 
+  // The short report has the settings, the pH and the index of their own water, and nothing else.
+  claim if stepping is :in_steps(set) {
+    result
+      == "Doses\n  Lime  {set.lime} mg/L as Ca(OH)2\n  Acid  {set.acid} mg/L as HCl\n\n"
+        + "Treated water, solved forward from the doses\n"
+        + "  pH                {fixed(set.plan.treated.ph)}\n"
+        + "  Saturation index  {index_text(set.plan.treated.saturation_index)}\n"
+  }
+
   if stepping is :in_steps(settings) { return settings_text(settings) }
   outcome(solved) + reachable(way_out)
 }

@@ -74,6 +74,8 @@ pub fn about_doses(outcome: Outcome) -> List<Text> {
 }
 
 pub fn about_steps(stepping: Stepping) -> List<Text> {
+  claim result.size == if stepping is :off_target | :too_extreme { 1 } else { 0 }
+
   match stepping {
     :not_needed | :in_steps(_) => []
     :off_target => [

@@ -1,0 +1,19 @@
+// The terms that the claims about doses in steps use.
+part of feeder
+
+// Returns true if this is the least multiple of the step that covers so many micrograms a liter.
+spec fn is_rounded_up(setting: MgPerL, micrograms: F64, step: Step) -> Bool {
+  setting.units % step.units == 0
+    and micrograms.ceil().to_int() is some(needed)
+    and needed <= setting.units < needed + step.units
+}
+
+// What feeders at these settings add, in mol/L of Ca(OH)2 and eq/L of HCl.
+spec fn fed(lime: MgPerL, acid: MgPerL) -> Doses {
+  Doses { lime: F64(lime.units) / 74_093_000.0, acid: F64(acid.units) / 36_461_000.0 }
+}
+
+spec fn is_on_target(water: Water, ranges: Ranges) -> Bool {
+  is_nearly_inside(water.ph, ranges.ph)
+    and is_nearly_inside(water.saturation_index, ranges.saturation_index)
+}
