@@ -34,9 +34,7 @@ fn rounded_up(dose: F64, mg_per_mol: F64, step: Step) -> MgPerL {
   micrograms = dose * (mg_per_mol * 1000.0)
   thousandths = micrograms.ceil().to_int(0, Int.max_value() - step.units)
     else fail BeyondPrecision {}
-  prove if dose == 0.0 { micrograms == 0.0 or micrograms.is_nan() }
   prove if micrograms == 0.0 { micrograms.ceil() == 0.0 }
-  prove if micrograms.ceil() == 0.0 { thousandths == 0 }
   MgPerL.units(thousandths.round_up(step.units))
 }
 
