@@ -7,8 +7,8 @@
   and a pH above 8.5. The ticket only waives the least doses, so rule 1 stands, and these count as
   doses that can't be given in steps. Should other multiples of the step be tried first, or should a
   miss be allowed?
-- Should exit 3 get the warning that names `--step`? It has no doses to put in steps, so for now it's
-  the same with the option as without it.
+- Should exit 3 get the warning that names `--step`? It has no doses to put in steps, so for now
+  it's the same with the option as without it.
 
 ## Rules that must always hold
 

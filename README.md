@@ -61,6 +61,29 @@ extreme to get doses.
 | 3 | The numbers are too extreme to solve accurately, as with thousands of moles per liter. |
 | 4 | The report couldn't be written. |
 
+## Doses in steps
+
+If your feeders are set in steps, give `--step MG`, where MG is a multiple of 0.001 from 0.001
+to 100. Each dose is then in mg/L, rounded up to a multiple of the step, and a dose of 0 stays 0.
+
+    tmp/limedose --step 0.5 examples/band.json
+
+The report is short. It has the water as analyzed, and then the water that these very doses give:
+
+    Doses
+      Lime  5.500 mg/L as Ca(OH)2
+      Acid  0.000 mg/L as HCl
+
+    Treated water, solved forward from the doses
+      pH                8.395573
+      Saturation index  0.167383
+
+Doses in steps still have to meet both targets within 1e-6. If they wouldn't, or the numbers are too
+extreme to confirm them, you get the long report with its unrounded doses, exit code 0, and a
+warning that says why. That happens here with `--step 1`, since 6 mg/L of lime takes the pH above
+8.5. It nearly always happens if a target is a number, so give ranges with room for a step. A
+refusal, or exit 3, is the same with the option as without it.
+
 ## Input
 
 Copy [examples/soft-water.json](examples/soft-water.json). Every field is required, apart from a
@@ -89,7 +112,8 @@ Doubtful numbers are solved as written, with a line on standard error that begin
 3. An activity coefficient above 2.
 4. A charge imbalance beyond 10% either way, before it's rounded for the report.
 5. A lime dose that you're given, above 0.002 mol/L, where the activity coefficients may no longer
-   hold.
+   hold. If your doses are in steps, this goes by the rounded dose.
+6. Doses that can't be given in the steps of `--step`.
 
 The first four also come with a refusal, and with exit 3 as far as they're known. A value exactly at
 its limit gets no warning, and nor does input that exits with 2. A warning never changes the report
@@ -149,12 +173,18 @@ to change the ionic strength much, they'll be less accurate.
   to 13 digits, for pH -1 to 15, total carbonate of 1e-15 to 100 mol/L, and constants of 1e-15 to 1
   after correction for activity. There H+ and OH- match the pH too, if hydrogen's coefficient is
   0.01 to 100 and water's constant is 1e-20 to 1.
+- Doses in steps are the solver's doses, each rounded up to the next multiple of the step, as far as
+  a float holds its mass. One of 0 stays 0, and none is negative. The short report has those doses,
+  and the pH and the index that come of solving forward from them. Steps are only said to miss the
+  targets if that water is more than 1e-6 off. If the doses aren't in steps, the report is the long
+  one.
 - The command solves the problem that it parsed, and prints the analysis before it tries. If the
   solver answers and the output can be written, the report ends with that answer, and the exit code
   is 0 for doses and 1 for a refusal. A problem that gets no answer never exits with 0 or 1.
 - No input is accepted with an other ion that has one of the six names that Input lists.
 - Writing a warning can't fail the command or print to standard output.
-- The lime's warning is worked out for just the answers that give more than 0.002 mol/L.
+- The lime's warning is worked out for just the answers that give more than 0.002 mol/L, in steps if
+  that's how they're printed.
 - The solver always ends, and the program never panics.
 
 **Checked on every run,** and proved not to be skipped. If a check fails, the program exits with 3.
@@ -170,6 +200,9 @@ to change the ionic strength much, they'll be less accurate.
 - Each pair that a refusal offers is solved first, and must get doses. If it doesn't, its line is
   left out, and the exit code is still 1.
 
+Doses in steps are solved forward again, and get the first of those checks. If they fail it, you get
+the unrounded doses and a warning.
+
 The proofs stop at logarithms and powers. The checks use the solver's own formulas for the species
 and the index, so a mistake in those would pass them. That a refusal's check rules out all doses
 also rests on an argument, which isn't proved: more calcium raises the index and the net charge,
@@ -184,6 +217,8 @@ acid lowers the net charge, and a higher pH raises the index and lowers the net 
   whenever it will do. test/ranges.py looks for such doses in the same model.
 - That a refusal's pairs are the lowest index and the highest pH, that they're printed as they were
   solved, and that a line is only left out if it would get no doses.
+- That rounded doses are only called too extreme if they are, and that the short report's pH and
+  index are right to six decimals. test/steps.py solves forward from the printed doses in the model.
 - That the checks allow for rounding, so that numbers too extreme for a float get no answer and not
   a wrong one. The allowances are estimates, and not proved bounds.
 - That the program doesn't give up needlessly. Ordinary water never exits with 3. For pH -1 to 15
@@ -191,5 +226,5 @@ acid lowers the net charge, and a higher pH raises the index and lowers the net 
   to 5,000 eq/L or more, or to ten million times the water's buffer capacity.
 - Which of the other warnings apply, that they're all written and in order, and that the program
   carries on if standard error is closed, full or a broken pipe.
-- Reading the input, formatting the numbers, the words that name an obstacle, the rest of the
-  report's wording, and which of exit codes 2 to 4 an error gets.
+- Reading the input and the step, formatting the numbers, the words that name an obstacle, the rest
+  of the report's wording, and which of exit codes 2 to 4 an error gets.
