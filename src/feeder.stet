@@ -41,7 +41,8 @@ fn rounded_up(dose: F64, mg_per_mol: F64, step: Step) -> MgPerL {
 // This rounds only once, so that 148.186 mg/L of lime is no more than 0.002 mol/L.
 fn in_moles(mass: MgPerL, mg_per_mol: F64) -> F64 { F64(mass.units) / (mg_per_mol * 1000.0) }
 
-// What the water's miss leaves of the tolerance is for the doubt in it, and in the constants' logs.
+// The doubt in the water, and in the constants' logarithms, has to fit in what its miss leaves
+// over.
 fn is_sure(equilibria: Equilibria, ranges: Ranges, treated: Water) -> Bool {
   miss = ranges.miss(treated) + equilibria.log_scale * F64.epsilon()
   dosing.is_sure(equilibria, treated, max(miss, exact_miss))
