@@ -84,6 +84,9 @@ warning that says why. That happens here with `--step 1`, since 6 mg/L of lime t
 8.5. It nearly always happens if a target is a number, so give ranges with room for a step. A
 refusal, or exit 3, is the same with the option as without it.
 
+If it takes both chemicals, the rounded doses nearly always miss, even with wide ranges and a small
+step. Other multiples of the step might land, but they aren't tried.
+
 ## Input
 
 Copy [examples/soft-water.json](examples/soft-water.json). Every field is required, apart from a
@@ -146,17 +149,20 @@ to change the ionic strength much, they'll be less accurate.
 
 ## What's proved, checked and tested
 
+The proofs cover any answer that you get, but don't rule out exit 3 in place of an answer.
+They also stop at logarithms and powers, so the formulas for activity, pH, the saturation index and
+the doses are only tested. So is turning a number into the figure that's printed.
+
 **Proved:**
-- The solver never gives a negative dose. When it refuses, a dose that it worked out is negative or
-  the water has no carbonate.
-- For two numbers, if neither of the exact doses that it works out is negative, it gives no others.
-  Otherwise, water that's already within 5e-7 of both is never blamed on a chemical, and any doses
-  that it's given are exactly 0. Two ranges with equal ends get the same answer as those numbers.
-- For other ranges, water that's already inside both is never blamed on lime or acid, and any doses
-  that it's given are exactly 0.
-- Ranges only get both chemicals as two of their ends would as numbers. Lime or acid is only blamed
-  as it would be for the pH's `min` and the index's `max`. Carbonate is blamed just when the water
-  has none and the index is a number or has a `min`.
+- You're never given a negative dose. You're only refused if a dose that the solver worked out is
+  negative, or the water has no carbonate.
+- If both targets are numbers, and neither exact dose is negative, you get those doses. If one is
+  negative but the water is already within 5e-7 of both targets, you get exactly 0 of each. Two
+  ranges with equal ends get the same answer as those numbers.
+- For other ranges, water that's already inside both gets exactly 0 of each.
+- If ranges get both chemicals, the doses are those for one end of each range, taken as numbers.
+  Lime or acid is only blamed if it would be for the pH's `min` and the index's `max`.
+- Carbonate is blamed just when the water has none and the index is a number or has a `min`.
 - A refusal for a negative dose names each chemical whose dose is below 0, and not one whose dose is
   0 or more.
 - The inert ion cancels exactly the imbalance that's reported, and the report rightly calls it an
@@ -164,54 +170,53 @@ to change the ionic strength much, they'll be less accurate.
   analyzed, or 0 if that's within 1e-14 of their sum.
 - The other ions and the imbalance don't change the pH or the saturation index, before or after any
   doses, or the doses that the solver works out.
-- The sums of charge that are checked and reported count each ion once, with its own charge, to 14
-  digits of their total, for amounts up to a million mol/L. The other ions go in as two sums, and
-  making those is only tested.
+- The sums of charge count each ion once, with its own charge, to 14 digits of their total, for
+  amounts up to a million mol/L. Adding up your list of `other_ions` is only tested.
 - Dosing adds the lime to the calcium and the acid to its anion, and leaves total carbonate, the
   other ions and the inert ion as they were.
 - Before and after treatment, the three carbonate species obey mass action and add up to the total,
   to 13 digits, for pH -1 to 15, total carbonate of 1e-15 to 100 mol/L, and constants of 1e-15 to 1
   after correction for activity. There H+ and OH- match the pH too, if hydrogen's coefficient is
   0.01 to 100 and water's constant is 1e-20 to 1.
-- Doses in steps are the solver's doses, each rounded up to the next multiple of the step, as far as
-  a float holds its mass. One of 0 stays 0, and none is negative. The short report has those doses,
-  and the pH and the index that come of solving forward from them. Steps are only said to miss the
-  targets if that water is more than 1e-6 off. If the doses aren't in steps, the report is the long
-  one.
-- The command solves the problem that it parsed, and prints the analysis before it tries. If the
-  solver answers and the output can be written, the report ends with that answer, and the exit code
-  is 0 for doses and 1 for a refusal. A problem that gets no answer never exits with 0 or 1.
+- Doses in steps are the solver's doses, each rounded up to the next multiple of the step. One of 0
+  stays 0. The short report has those doses, and the pH and the index that they give.
+- Rounded doses are only judged to miss the targets if they're more than 1e-6 off, and you then get
+  the long report.
+- The command solves the problem that it read, and prints the analysis first. If the output can be
+  written, the report ends with the solver's answer, and the exit code is 0 for doses and 1 for a
+  refusal. A problem that gets no answer never exits with 0 or 1.
 - No input is accepted with an other ion that has one of the six names that Input lists.
-- Writing a warning can't fail the command or print to standard output.
-- The lime's warning is worked out for just the answers that give more than 0.002 mol/L, in steps if
-  that's how they're printed.
+- A warning never goes to standard output. Carrying on when standard error is closed, full or a
+  broken pipe is only tested.
+- The lime's warning applies just when you're given more than 0.002 mol/L. For doses in steps, it
+  goes by the rounded dose.
 - The solver always ends, and the program never panics.
 
-**Checked on every run,** and proved not to be skipped. If a check fails, the program exits with 3.
+**Checked on every run,** and proved not to be skipped. If a check fails, the program exits with 3,
+except as noted.
 - Before any doses are given, the program solves forward from them, without looking at the targets.
   The pH and the index must be within 1e-6 of the numbers or ranges, and the ions' charges, with the
   inert ion that was reported, must balance within 1e-10 eq/L.
-- Unless they're the doses for two of the ranges' ends, lime must stop within 1e-6 of a `min`, and
-  acid within 1e-6 of a `max`. Lime below 1e-307 mol/L is let off.
+- For ranges, lime alone must stop within 1e-6 of a `min`, and acid alone within 1e-6 of a `max`.
+  That leaves out doses for one end of each range, taken as numbers, and lime below 1e-307 mol/L.
 - Before lime or acid is blamed, the program tries the water at the target pH. For lime, the index
   must be too high with none added. For acid, there must be too little positive charge with none
   added, even with more calcium than the index allows. One of the two must also hold for a pH that's
-  lower and an index that's higher, each by at least 5e-7.
+  lower and an index that's higher, each by at least 5e-7, or the closest doses are tried instead.
 - Each pair that a refusal offers is solved first, and must get doses. If it doesn't, its line is
   left out, and the exit code is still 1.
+- Doses in steps are solved forward again, and get the first of these checks. If they fail it, you
+  get the unrounded doses and a warning.
 
-Doses in steps are solved forward again, and get the first of those checks. If they fail it, you get
-the unrounded doses and a warning.
-
-The proofs stop at logarithms and powers. The checks use the solver's own formulas for the species
-and the index, so a mistake in those would pass them. That a refusal's check rules out all doses
-also rests on an argument, which isn't proved: more calcium raises the index and the net charge,
-acid lowers the net charge, and a higher pH raises the index and lowers the net charge.
+The checks use the solver's own formulas for the species and the index, so a mistake in those would
+pass them. That a refusal's check rules out all doses also rests on an argument, which isn't proved:
+more calcium raises the index and the net charge, acid lowers the net charge, and a higher pH raises
+the index and lowers the net charge.
 
 **Only tested:**
-- That the correction for activity, the pH scale, the saturation index and the formulas for the
-  doses are right. test/reference.py compares every figure in the report, and each obstacle, with a
-  separate model in 60-digit arithmetic.
+- That the formulas are right, and that the long report shows the right figures, including the doses
+  in mg/L. test/reference.py compares every figure, and each obstacle, with a separate model in
+  60-digit arithmetic.
 - That targets get doses whenever some come within 5e-7 of both, and that the search finds those.
 - That no doses that land in both ranges use less lime or less acid, and that one chemical is used
   whenever it will do. test/ranges.py looks for such doses in the same model.
@@ -221,10 +226,11 @@ acid lowers the net charge, and a higher pH raises the index and lowers the net 
   index are right to six decimals. test/steps.py solves forward from the printed doses in the model.
 - That the checks allow for rounding, so that numbers too extreme for a float get no answer and not
   a wrong one. The allowances are estimates, and not proved bounds.
-- That the program doesn't give up needlessly. Ordinary water never exits with 3. For pH -1 to 15
-  and realistic constants, the model accepts that exit only for reachable targets whose charges come
-  to 5,000 eq/L or more, or to ten million times the water's buffer capacity.
-- Which of the other warnings apply, that they're all written and in order, and that the program
-  carries on if standard error is closed, full or a broken pipe.
+- That the program doesn't give up needlessly. For pH -1 to 15 and realistic constants, the model
+  accepts exit 3 only for reachable targets whose charges come to 5,000 eq/L or more, or to ten
+  million times the water's buffer capacity. Ordinary water can get it for far-off targets, as the
+  example does for pH 3 with an index of 0.
+- When the first four warnings apply, and that all warnings are written, in order and in the right
+  words.
 - Reading the input and the step, formatting the numbers, the words that name an obstacle, the rest
   of the report's wording, and which of exit codes 2 to 4 an error gets.
