@@ -464,6 +464,27 @@ test "with a step, each dose is rounded up, in a short report" with scenarios {
   })
 }
 
+test "treated water that's given back, as it was printed, gets no step" with scenarios {
+  with_tool(() => {
+    treated = example().replace("7.2", "8.281296").replace("0.0004", "0.0004705500682921")
+    run = run_command("--step 0.5 -", with_targets(treated, band.0, `{"min": 0.05, "max": 0.3}`))
+    expect run.exit_code == 0 and run.stderr == ""
+    expect run.stdout.ends_with(short_report("0.000", "0.000", 8.281296, 0.05))
+  })
+}
+
+test "a max that's the water's own index gets no step, and one 2e-6 lower does" with scenarios {
+  (index, report) = each(
+    (`{"max": -1.147024}`, short_report("0.000", "0.000", 7.2, -1.147024)),
+    (`{"max": -1.147026}`, short_report("0.000", "5.000", 6.845823, -1.560834)),
+  )
+
+  with_tool(() => {
+    expect run_command("--step 5 -", with_targets(example(), `{}`, index))
+      == CommandResult { stdout: analysis_section + report }
+  })
+}
+
 test "a step is the same however it's spelled" with scenarios {
   option = each("--step .5", "--step 0.50000", "--step 5e-1", "--step=0.5")
   with_tool(() => {
