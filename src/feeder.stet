@@ -75,6 +75,15 @@ pub fn round_up(
   claim terminates
   claim (result is :not_needed) == (step is none or outcome is not :reached(_))
 
+  // Water that's already on target is never dosed, and is told so if its balance can be confirmed.
+  claim if is_on_target(raw, ranges) and result is not :not_needed {
+    if raw.is_in_balance(1e-10) {
+      result is :in_steps(set) and set.lime == 0 and set.acid == 0
+    } else {
+      result is :too_extreme
+    }
+  }
+
   // Each dose goes up to the next multiple of the step, and one of 0 stays 0.
   claim if result is :in_steps(set) and outcome is :reached(least) and step is some(size) {
     is_rounded_up(set.lime, least.doses.lime * 74_093_000.0, size)

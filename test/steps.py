@@ -51,6 +51,8 @@ def check_answer(model, step, usual, run):
         name: math.ceil(number_after(name, usual.stdout) * molar_mass / step) * step
         for name, molar_mass in MOLAR_MASS.items()
     }
+    if miss(model, *model.forward(0, 0)) <= TARGET_TOLERANCE:
+        masses = dict.fromkeys(masses, Decimal(0))
     lime, acid = (mass / MOLAR_MASS[name] for name, mass in masses.items())
     ph, index = model.forward(lime, acid)
 
@@ -85,6 +87,15 @@ def check_steps(problem, step=None):
         raise
 
 
+def nearly_on_target(problem):
+    """Returns targets that end within 1.5e-6 of the water's own pH and index, on either side."""
+    targets = []
+    for own in Model(json.dumps(problem)).forward(0, 0):
+        end = float(own) + random.uniform(-1.5e-6, 1.5e-6)
+        targets.append(random.choice([end, {"min": end}, {"max": end}, {}]))
+    return with_target(problem, *targets)
+
+
 def main():
     random.seed(1)
     count = int(sys.argv[1]) if len(sys.argv) > 1 else 300
@@ -99,6 +110,7 @@ def main():
     for _ in range(count // 4):
         assert check_steps(plant_water()) in every_answer
         assert check_steps(copied_from_report(plant_water()), "0.001") in every_answer
+        assert check_steps(nearly_on_target(plant_water())) in every_answer
         for amount in "calcium_mol_per_l", "total_carbonate_mol_per_l":
             assert check_steps(with_ranges(water_without(amount))) in every_answer
 
