@@ -25,9 +25,12 @@ A target is a number or a range, and a range's ends count as inside it.
 6. Treatment adds only what's dosed: no carbonate comes or goes, and calcium rises by just the lime.
 7. A warning never changes the report or the exit code, even if it can't be written.
 8. No doses that land inside both of my ranges use less lime than mine, or less acid, beyond
-   rounding. With `--step`, mine are those least doses, each rounded up by less than a step.
+   rounding. With `--step`, mine are those least doses, each rounded up by less than a step, unless
+   rule 11 makes them 0.
 9. Either pair that a refusal says can be reached gets doses when I copy it as my targets.
 10. The pH and the index in the short report are those that its doses give, as they're printed.
+11. I'm never given a step of either chemical for water that's already within 1e-6 of both targets,
+    beyond rounding.
 
 ## Other rules
 
@@ -68,7 +71,8 @@ A target is a number or a range, and a range's ends count as inside it.
 - With exit 3, the imbalance gets a warning only if the analysis could be worked out. With exit 4,
   the lime and `--step` get none, since no doses were given.
 - A step is read as an exact decimal, so `.5`, `0.5000` and `5e-1` are all 0.5.
-- Any dose above 0, however small, is rounded up to at least one step.
+- For water that's more than 1e-6 off a target, any dose above 0, however small, is rounded up to at
+  least one step.
 - A mole of lime is 74,093 mg, and an equivalent of acid is 36,461 mg. So 148.186 mg/L of lime is
   exactly at its warning's limit.
 - If several other ions have to leave `other_ions`, the error names the first.

@@ -78,6 +78,9 @@ The report is short. It has the water as analyzed, and then the water that these
       pH                8.395573
       Saturation index  0.167383
 
+Water that's already within 1e-6 of both targets gets 0 of each, even if the long report would give
+it a trace of a dose.
+
 Doses in steps still have to meet both targets within 1e-6. If they wouldn't, or the numbers are too
 extreme to confirm them, you get the long report with its unrounded doses, exit code 0, and a
 warning that says why. That happens here with `--step 1`, since 6 mg/L of lime takes the pH above

@@ -4,7 +4,7 @@
 // or off a number. The rounded doses are therefore solved forward, and checked like any others.
 part proofs/feeder
 
-import ./dosing { Outcome, Plan, exact_miss, target_tolerance }
+import ./dosing { Outcome, Plan, charge_tolerance, exact_miss, target_tolerance }
 import ./equilibrium { BeyondPrecision, Equilibria }
 import ./ranges { Ranges, is_nearly_inside }
 import ./water { Doses, Water, acid_mg_per_eq, lime_mg_per_mol }
@@ -41,11 +41,21 @@ fn rounded_up(dose: F64, mg_per_mol: F64, step: Step) -> MgPerL {
 // This rounds only once, so that 148.186 mg/L of lime is no more than 0.002 mol/L.
 fn in_moles(mass: MgPerL, mg_per_mol: F64) -> F64 { F64(mass.units) / (mg_per_mol * 1000.0) }
 
+fn doses_of(lime: MgPerL, acid: MgPerL) -> Doses {
+  Doses { lime: in_moles(lime, lime_mg_per_mol), acid: in_moles(acid, acid_mg_per_eq) }
+}
+
 // The doubt in the water, and in the constants' logarithms, has to fit in what its miss leaves
 // over.
 fn is_sure(equilibria: Equilibria, ranges: Ranges, treated: Water) -> Bool {
   miss = ranges.miss(treated) + equilibria.log_scale * F64.epsilon()
   dosing.is_sure(equilibria, treated, max(miss, exact_miss))
+}
+
+// With no doses there's nothing to solve, so only the water's balance is left to confirm.
+fn undosed(raw: Water) -> Settings {
+  if not raw.is_in_balance(charge_tolerance) { fail BeyondPrecision {} }
+  Settings { lime: 0, acid: 0, plan: Plan { doses: doses_of(0, 0), treated: raw } }
 }
 
 fn checked_steps(
@@ -55,9 +65,12 @@ fn checked_steps(
   least: Doses,
   step: Step,
 ) -> Stepping {
+  // Water that's just outside a range has a trace for its least dose, which isn't worth a step.
+  if ranges.admit(raw, target_tolerance) { return :in_steps(undosed(raw)) }
+
   lime = rounded_up(least.lime, lime_mg_per_mol, step)
   acid = rounded_up(least.acid, acid_mg_per_eq, step)
-  doses = Doses { lime: in_moles(lime, lime_mg_per_mol), acid: in_moles(acid, acid_mg_per_eq) }
+  doses = doses_of(lime, acid)
   treated = raw.dosed(equilibria, doses)
   treated.check_index()
   if not ranges.admit(treated, target_tolerance) { return :off_target }
@@ -84,8 +97,11 @@ pub fn round_up(
     }
   }
 
-  // Each dose goes up to the next multiple of the step, and one of 0 stays 0.
-  claim if result is :in_steps(set) and outcome is :reached(least) and step is some(size) {
+  // For other water, each dose goes up to the next multiple of the step, and one of 0 stays 0.
+  claim if not is_on_target(raw, ranges)
+      and result is :in_steps(set)
+      and outcome is :reached(least)
+      and step is some(size) {
     is_rounded_up(set.lime, least.doses.lime * 74_093_000.0, size)
       and is_rounded_up(set.acid, least.doses.acid * 36_461_000.0, size)
       and (least.doses.lime != 0.0 or set.lime == 0)
@@ -95,7 +111,14 @@ pub fn round_up(
   // The treated water is what the settings themselves give.
   claim if result is :in_steps(set) {
     identical(set.plan.doses, fed(set.lime, set.acid))
-      and identical(set.plan.treated, raw.dosed(equilibria, fed(set.lime, set.acid)))
+      and identical(
+        set.plan.treated,
+        if is_on_target(raw, ranges) {
+          raw
+        } else {
+          raw.dosed(equilibria, fed(set.lime, set.acid))
+        },
+      )
   }
 
   // Rounding never gives a negative dose, or water that's off target or out of balance.

@@ -61,6 +61,27 @@ test "steps are given just while they leave the water within 1e-6 of both target
   expect stepping_for(soft_water, ph, index, 1) == expected
 }
 
+// The brine has so little buffer that a pH that's solved for can't be confirmed this near a limit.
+test "water gets no step just while it's within 1e-6 of its targets" {
+  analysis = each(soft_water, Analysis {
+    ..soft_water,
+    calcium_mol_per_l: 1.0,
+    total_carbonate_mol_per_l: 1e-8,
+  })
+
+  raw = water_of(analysis)
+  gap = each(0.0, 1e-9, 6e-7, 9.99e-7, 1.001e-6)
+  (ph, index) = each(
+    (Range { min: raw.ph + gap }, Range {}),
+    (Range { max: raw.ph - gap }, Range {}),
+    (Range {}, Range { min: raw.saturation_index + gap }),
+    (Range {}, Range { max: raw.saturation_index - gap }),
+  )
+
+  :in_steps(set) = stepping_for(analysis, ph, index, 1) else panic("it isn't in steps")
+  expect set.lime + set.acid == if gap < 1e-6 { 0 } else { 1 }
+}
+
 test "acid that's rounded up can't take the water below a min" {
   (ph, index) =
     each((Range { min: 6.9, max: 7.0 }, Range {}), (Range { max: 7.0 }, Range { min: -1.5 }))
