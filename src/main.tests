@@ -485,6 +485,25 @@ test "a max that's the water's own index gets no step, and one 2e-6 lower does" 
   })
 }
 
+// Rounding up misses in each case. In the last, the least lime is too little to get a warning.
+test "when it takes both chemicals, other multiples of the step count too" with scenarios {
+  (step, ph, report, stderr) = each(
+    ("1", `{"min": 7.5, "max": 8}`, short_report("34.000", "29.000", 7.998939, 0.026851), ""),
+    ("0.001", `{"min": 7.5, "max": 8}`, short_report("30.087", "25.146", 8.0, 0.000367), ""),
+    (
+      "0.1",
+      `{"min": 7, "max": 7.55}`,
+      short_report("149.600", "144.500", 7.54999, 0.013208),
+      lime_warning,
+    ),
+  )
+
+  with_tool(() => {
+    expect run_command("--step {step} -", with_targets(example(), ph, band.1))
+      == CommandResult { stdout: analysis_section + report, stderr }
+  })
+}
+
 test "a step is the same however it's spelled" with scenarios {
   option = each("--step .5", "--step 0.50000", "--step 5e-1", "--step=0.5")
   with_tool(() => {
