@@ -1,6 +1,6 @@
 import ./analysis { Analysis }
 import ./ranges { Range }
-import ./samples { Sample, coefficients, constants, magnitude, soft_water }
+import ./samples { Sample, between, coefficients, constants, magnitude, soft_water }
 import ./water { RawWater }
 
 fn equilibria() -> Equilibria { Equilibria(constants, coefficients) }
@@ -88,6 +88,63 @@ test "acid that's rounded up can't take the water below a min" {
 
   expect stepping_for(soft_water, ph, index, 0.1) is :in_steps(_)
   expect stepping_for(soft_water, ph, index, 10) == :off_target
+}
+
+// The dose rounded up, and then the other multiples of the step that are within 10 mg/L of it.
+fn multiples_near(mg_per_l: F64, step: Step) -> List<MgPerL> {
+  var multiples = List<MgPerL>(), next: MgPerL = 0
+  while multiples.is_empty() or F64(next) <= mg_per_l + 10.0 {
+    if F64(next) >= mg_per_l { multiples.push(next) }
+    next += step
+  }
+
+  multiples
+}
+
+// This tries every pair, so it assumes nothing about how the water responds to a dose.
+fn first_pair_to_land(raw: Water, wanted: Ranges, least: Doses, step: Step) -> (MgPerL, MgPerL)? {
+  acids = multiples_near(least.acid * 36_461.0, step)
+  for lime in multiples_near(least.lime * 74_093.0, step) {
+    for acid in acids {
+      doses = Doses { lime: F64(lime) / 74_093.0, acid: F64(acid) / 36_461.0 }
+      if wanted.miss(raw.dosed(equilibria(), doses)) <= 1e-6 { return (lime, acid) }
+    }
+  }
+
+  none
+}
+
+test "both chemicals get the pair that lands with the least lime, and then the least acid" (
+  sample: Sample,
+  lime: samples.Step,
+  acid: samples.Step,
+  ph_width: samples.Step,
+  index_width: samples.Step,
+) {
+  step: Step = each(0.25, 1, 3.7, 15)
+  raw = water_of(sample.analysis())
+  least = Doses { lime: between(1.1e-6, 1e-3, lime), acid: between(1.1e-6, 2e-3, acid) }
+  corner = raw.dosed(equilibria(), least)
+  (ph, index) = (corner.ph, corner.saturation_index)
+  wanted = Ranges {
+    ph: Range { min: ph - magnitude(-3.0, 0.5, ph_width), max: ph },
+    saturation_index: Range { min: index, max: index + magnitude(-3.0, 0.5, index_width) },
+  }
+
+  expected: (MgPerL, MgPerL)? = if wanted.miss(raw) <= 1e-6 {
+    (0, 0)
+  } else {
+    first_pair_to_land(raw, wanted, least, step)
+  }
+
+  stepping =
+    round_up(equilibria(), raw, wanted, :reached(Plan { doses: least, treated: corner }), step)
+  if stepping is :in_steps(set) {
+    expect expected == (set.lime, set.acid)
+  } else {
+    expect stepping == :off_target
+    expect expected == none
+  }
 }
 
 test "water with no carbonate, or no calcium, is dosed in steps" {
