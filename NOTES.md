@@ -2,11 +2,6 @@
 
 ## Open questions about the spec
 
-- With `--step`, rounding up can take the water off its targets. It nearly always does when a target
-  is a number, and it can for ranges: the example's band with `--step 1` would get 6 mg/L of lime,
-  and a pH above 8.5. The ticket only waives the least doses, so rule 1 stands, and these count as
-  doses that can't be given in steps. Should other multiples of the step be tried first, or should a
-  miss be allowed?
 - Should exit 3 get the warning that names `--step`? It has no doses to put in steps, so for now
   it's the same with the option as without it.
 
@@ -26,9 +21,11 @@ A target is a number or a range, and a range's ends count as inside it.
 7. A warning never changes the report or the exit code, even if it can't be written.
 8. No doses that land inside both of my ranges use less lime than mine, or less acid, beyond
    rounding. With `--step`, mine are those least doses, each rounded up by less than a step, unless
-   rule 11 makes them 0.
+   rule 11 makes them 0. If the rounded doses miss and both are above 0, each may be up to 10 mg/L
+   above its least dose, and I get the pair that lands with the least lime, and then the least acid.
 9. Either pair that a refusal says can be reached gets doses when I copy it as my targets.
-10. The pH and the index in the short report are those that its doses give, as they're printed.
+10. The short report's doses are multiples of my step, and its pH and index are those that they give,
+    as they're printed.
 11. I'm never given a step of either chemical for water that's already within 1e-6 of both targets,
     beyond rounding.
 
@@ -73,6 +70,9 @@ A target is a number or a range, and a range's ends count as inside it.
 - A step is read as an exact decimal, so `.5`, `0.5000` and `5e-1` are all 0.5.
 - For water that's more than 1e-6 off a target, any dose above 0, however small, is rounded up to at
   least one step.
+- The 10 mg/L is counted from the least dose before it's rounded. It doesn't limit the rounded doses
+  themselves, which a larger step can put further above.
+- If the least pair that lands is too extreme to confirm, you get that warning, and no higher pair.
 - A mole of lime is 74,093 mg, and an equivalent of acid is 36,461 mg. So 148.186 mg/L of lime is
   exactly at its warning's limit.
 - If several other ions have to leave `other_ions`, the error names the first.

@@ -81,14 +81,17 @@ The report is short. It has the water as analyzed, and then the water that these
 Water that's already within 1e-6 of both targets gets 0 of each, even if the long report would give
 it a trace of a dose.
 
-Doses in steps still have to meet both targets within 1e-6. If they wouldn't, or the numbers are too
-extreme to confirm them, you get the long report with its unrounded doses, exit code 0, and a
-warning that says why. That happens here with `--step 1`, since 6 mg/L of lime takes the pH above
-8.5. It nearly always happens if a target is a number, so give ranges with room for a step. A
-refusal, or exit 3, is the same with the option as without it.
+Doses in steps still have to land, which is to meet both targets within 1e-6. If it takes both
+chemicals, the rounded doses seldom do, so other multiples of the step then count too. Each dose may
+be from its least dose to 10 mg/L above it. Of the pairs that land, you get the one with the least
+lime, and then the least acid. For pH 7.5 to 8, this water's least doses are 30.037 mg/L of lime and
+25.096 of acid, and `--step 1` gives 34 and 29.
 
-If it takes both chemicals, the rounded doses nearly always miss, even with wide ranges and a small
-step. Other multiples of the step might land, but they aren't tried.
+If nothing lands, or the numbers are too extreme to confirm the doses, you get the long report with
+its unrounded doses, exit code 0, and a warning that says why. That happens to examples/band.json
+with `--step 1`, since 6 mg/L of lime takes the pH above 8.5. It usually happens if a target is a
+number, so give ranges with room for a step. A refusal, or exit 3, is the same with the option as
+without it.
 
 ## Input
 
@@ -118,7 +121,7 @@ Doubtful numbers are solved as written, with a line on standard error that begin
 3. An activity coefficient above 2.
 4. A charge imbalance beyond 10% either way, before it's rounded for the report.
 5. A lime dose that you're given, above 0.002 mol/L, where the activity coefficients may no longer
-   hold. If your doses are in steps, this goes by the rounded dose.
+   hold. If your doses are in steps, this goes by the dose in steps.
 6. Doses that can't be given in the steps of `--step`.
 
 The first four also come with a refusal, and with exit 3 as far as they're known. A value exactly at
@@ -192,7 +195,7 @@ the doses are only tested. So is turning a number into the figure that's printed
 - A warning never goes to standard output. Carrying on when standard error is closed, full or a
   broken pipe is only tested.
 - The lime's warning applies just when you're given more than 0.002 mol/L. For doses in steps, it
-  goes by the rounded dose.
+  goes by the dose in the short report.
 - The solver always ends, and the program never panics.
 
 **Checked on every run,** and proved not to be skipped. If a check fails, the program exits with 3,

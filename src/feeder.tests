@@ -147,6 +147,36 @@ test "both chemicals get the pair that lands with the least lime, and then the l
   }
 }
 
+// Only 30 mg/L of lime and 25 of acid land on these targets.
+test "each dose may be up to 10 mg/L above its least, before that's rounded" {
+  raw = water_of(soft_water)
+  treated = raw.dosed(equilibria(), doses_of(30, 25))
+  wanted = Ranges {
+    ph: Range.exactly(treated.ph),
+    saturation_index: Range.exactly(treated.saturation_index),
+  }
+
+  (extra_lime, extra_acid) = (each(0.5, 9.9999, 10.0001), each(0.5, 9.9999, 10.0001))
+  doses = Doses { lime: (30.0 - extra_lime) / 74_093.0, acid: (25.0 - extra_acid) / 36_461.0 }
+  stepping = round_up(equilibria(), raw, wanted, :reached(Plan { doses, treated }), 1)
+  if max(extra_lime, extra_acid) < 10.0 {
+    expect stepping is :in_steps(set) and set.lime == 30 and set.acid == 25
+  } else {
+    expect stepping == :off_target
+  }
+}
+
+test "a dose of 0 stays 0, even if some of it would land" {
+  (ph, both) = each(
+    (Range { min: 7.25, max: 7.3 }, doses_of(9, 8)),
+    (Range { min: 7.12, max: 7.199 }, doses_of(1, 1)),
+  )
+
+  wanted = Ranges { ph, saturation_index: Range {} }
+  expect wanted.miss(water_of(soft_water).dosed(equilibria(), both)) == 0.0
+  expect stepping_for(soft_water, ph, Range {}, 1) == :off_target
+}
+
 test "water with no carbonate, or no calcium, is dosed in steps" {
   analysis = each(
     Analysis { ..soft_water, total_carbonate_mol_per_l: 0.0 },

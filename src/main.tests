@@ -487,19 +487,26 @@ test "a max that's the water's own index gets no step, and one 2e-6 lower does" 
 
 // Rounding up misses in each case. In the last, the least lime is too little to get a warning.
 test "when it takes both chemicals, other multiples of the step count too" with scenarios {
-  (step, ph, report, stderr) = each(
-    ("1", `{"min": 7.5, "max": 8}`, short_report("34.000", "29.000", 7.998939, 0.026851), ""),
-    ("0.001", `{"min": 7.5, "max": 8}`, short_report("30.087", "25.146", 8.0, 0.000367), ""),
+  up_to_8 = (`{"min": 7.5, "max": 8}`, band.1)
+  (step, (ph, index), report, stderr) = each(
+    ("1", up_to_8, short_report("34.000", "29.000", 7.998939, 0.026851), ""),
+    ("0.001", up_to_8, short_report("30.087", "25.146", 8.0, 0.000367), ""),
+    (
+      "0.5",
+      (`{"min": 7.5, "max": 8.3}`, `{"min": 0.2}`),
+      short_report("20.000", "14.500", 8.298298, 0.220426),
+      "",
+    ),
     (
       "0.1",
-      `{"min": 7, "max": 7.55}`,
+      (`{"min": 7, "max": 7.55}`, band.1),
       short_report("149.600", "144.500", 7.54999, 0.013208),
       lime_warning,
     ),
   )
 
   with_tool(() => {
-    expect run_command("--step {step} -", with_targets(example(), ph, band.1))
+    expect run_command("--step {step} -", with_targets(example(), ph, index))
       == CommandResult { stdout: analysis_section + report, stderr }
   })
 }
@@ -556,7 +563,7 @@ const off_target_warning = "limedose: warning: --step wasn't used, since the rou
 test "steps that would miss the targets get the long report, and a last warning" with scenarios {
   (input, step) = each(
     (with_targets(example(), band.0, band.1), "1"),
-    (with_targets(example(), `{"min": 7.5, "max": 8.3}`, `{"min": 0.2}`), "0.5"),
+    (with_targets(example(), `{"min": 7.5, "max": 8.2}`, band.1), "1"),
     (example(), "0.001"),
     (with_targets(example(), "7.5", "0.2"), "0.5"),  // The least lime gets its warning.
     (with_targets(sour_water(), `{"min": 7.05, "max": 7.1}`, `{}`), "5"),  // Here it gets none.

@@ -33,6 +33,8 @@ fn Range.admits(self, x: F64, miss: F64) -> Bool {
     and (if @max is some(high) { x - high <= miss } else { true })
 }
 
+fn Range.is_exceeded_by(self, x: F64, miss: F64) -> Bool { @max is some(high) and x - high > miss }
+
 // How far x is outside, which is 0 if it's inside.
 fn Range.miss(self, x: F64) -> F64 {
   if @min is some(low) and x < low { return low - x }
@@ -44,6 +46,12 @@ pub data Ranges { ph: Range, saturation_index: Range }
 
 pub fn Ranges.admit(self, water: Water, miss: F64) -> Bool {
   @ph.admits(water.ph, miss) and @saturation_index.admits(water.saturation_index, miss)
+}
+
+// Returns true if the pH or the index is more than `miss` above its max.
+pub fn Ranges.are_exceeded_by(self, water: Water, miss: F64) -> Bool {
+  @ph.is_exceeded_by(water.ph, miss)
+    or @saturation_index.is_exceeded_by(water.saturation_index, miss)
 }
 
 pub fn Ranges.miss(self, water: Water) -> F64 {

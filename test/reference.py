@@ -39,7 +39,9 @@ class Model:
         self.imbalance = self.net_charge(self.analysis["ph"], 0, 0)
 
     def species(self, ph):
-        h = TEN**-ph
+        return self.species_at_activity(TEN**-ph)
+
+    def species_at_activity(self, h):
         relative = {
             "carbonic_acid": 1 / self.gamma["carbonic_acid"],
             "bicarbonate": self.k["k1"] / h / self.gamma["bicarbonate"],
