@@ -564,12 +564,17 @@ test "steps that would miss the targets get the long report, and a last warning"
   (input, step) = each(
     (with_targets(example(), band.0, band.1), "1"),
     (with_targets(example(), `{"min": 7.5, "max": 8.2}`, band.1), "1"),
-    (example(), "0.001"),
+    (example(), "0.002"),
     (with_targets(example(), "7.5", "0.2"), "0.5"),  // The least lime gets its warning.
     (with_targets(sour_water(), `{"min": 7.05, "max": 7.1}`, `{}`), "5"),  // Here it gets none.
   )
 
   with_tool(() => expect_unstepped(input, step, off_target_warning))
+}
+
+test "a miss at the smallest step advises only wider ranges" with scenarios {
+  warning = "limedose: warning: --step wasn't used, since the rounded doses would miss the targets. Try wider ranges\n"
+  with_tool(() => expect_unstepped(example(), "0.001", warning))
 }
 
 test "steps that are too extreme get the long report, and a last warning" with scenarios {
