@@ -577,6 +577,14 @@ test "a miss at the smallest step advises only wider ranges" with scenarios {
   with_tool(() => expect_unstepped(example(), "0.001", warning))
 }
 
+test "a smaller step is advised just when the command accepts one" (step: feeder.Step)
+    with scenarios {
+  with_tool(() => {
+    is_accepted = run_command("--step {step - 0.001} water.json").exit_code == 0
+    expect run_command("--step {step} water.json").stderr.contains("smaller") == is_accepted
+  })
+}
+
 test "steps that are too extreme get the long report, and a last warning" with scenarios {
   brine = example().replace("7.2", "10").replace("0.0004", "20").replace("0.0012", "0")
   with_tool(
