@@ -73,6 +73,7 @@ A target is a number or a range, and a range's ends count as inside it.
 - The 10 mg/L is counted from the least dose before it's rounded. It doesn't limit the rounded doses
   themselves, which a larger step can put further above.
 - If the least pair that lands is too extreme to confirm, you get that warning, and no higher pair.
+- When steps miss, the warning advises a smaller step or wider ranges, and at 0.001 only the ranges.
 - A mole of lime is 74,093 mg, and an equivalent of acid is 36,461 mg. So 148.186 mg/L of lime is
   exactly at its warning's limit.
 - If several other ions have to leave `other_ions`, the error names the first.

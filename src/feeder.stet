@@ -12,7 +12,11 @@ import ./water { Doses, Water, acid_mg_per_eq, lime_mg_per_mol }
 
 // This is exact, and prints with all three places, so what's printed is what was solved.
 pub type MgPerL = Decimal(3)
-pub type Step = MgPerL where 0.001 <= it <= 100, "must be a multiple of 0.001, from 0.001 to 100"
+
+pub const smallest_step: MgPerL = 0.001
+
+pub type Step = MgPerL
+  where smallest_step <= it <= 100, "must be a multiple of 0.001, from 0.001 to 100"
 
 // How far above its least dose each chemical may go, when it takes both.
 const max_extra: MgPerL = 10

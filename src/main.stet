@@ -109,7 +109,7 @@ fn run(options: Options) -> u8 {
   reachable = way_out.find(equilibria, raw.water, target, outcome)
   print("\n{report.answer(outcome, reachable, stepping)}")
   warn(warnings.about_doses(stepping.applied_to(outcome)))
-  warn(warnings.about_steps(stepping))
+  warn(warnings.about_steps(stepping, options.step))
   if outcome is :reached(_) { exit_reached } else { exit_refused }
 }
 

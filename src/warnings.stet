@@ -1,6 +1,6 @@
 // Numbers that are solved as written, but that the chemist should check. Each warning is one line.
 import ./dosing { Outcome }
-import ./feeder { Stepping }
+import ./feeder { Step, Stepping, smallest_step }
 import ./problem { Problem }
 import ./water { Charges }
 
@@ -73,15 +73,20 @@ pub fn about_doses(outcome: Outcome) -> List<Text> {
   []
 }
 
-pub fn about_steps(stepping: Stepping) -> List<Text> {
+pub fn about_steps(stepping: Stepping, step: Step?) -> List<Text> {
   claim result.size == if stepping is :off_target | :too_extreme { 1 } else { 0 }
 
   match stepping {
     :not_needed | :in_steps(_) => []
-    :off_target => [
-      "--step wasn't used, since the rounded doses would miss the targets. Try a smaller step, "
-        + "or wider ranges",
-    ]
+    :off_target => {
+      advice = if step == smallest_step {
+        "wider ranges"
+      } else {
+        "a smaller step, or wider ranges"
+      }
+
+      ["--step wasn't used, since the rounded doses would miss the targets. Try {advice}"]
+    }
     :too_extreme => [
       "--step wasn't used, since the numbers are too extreme to confirm the rounded doses",
     ]
