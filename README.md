@@ -37,6 +37,11 @@ You get the least lime and the least acid that land inside both, which here is l
 
 The least doses land on a range's edge, as this index does. If you want a margin, narrow the range.
 
+Doses meet both targets within 1e-6. That holds for this long report's mol/L and eq/L, and for the
+short report's mg/L. The long report's mg/L are rounded to the nearest, and can miss: in one poorly
+buffered water, they gave pH 7.495574 for a `min` of 7.5. If you dose in mg/L, use
+[`--step`](#doses-in-steps), which gives the short report.
+
 A file of `-` is standard input. The same water can't have a pH of 8.3 with an index of 0:
 
     sed 's/"saturation_index": 0.2/"saturation_index": 0/' examples/soft-water.json | tmp/limedose -
@@ -151,7 +156,9 @@ each:
   for its pH alone, unless the index has a `min`, when it's refused.
 
 Your activity coefficients are used both before and after treatment. If the doses are large enough
-to change the ionic strength much, they'll be less accurate.
+to change the ionic strength much, they'll be less accurate. Lime just under its warning's limit can
+still shift them. For the example's water with 144 mg/L of lime and 139 of acid, the Davies equation
+puts the index about 0.1 below the one that's printed.
 
 ## What's proved, checked and tested
 
