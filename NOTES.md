@@ -2,8 +2,7 @@
 
 ## Open questions about the spec
 
-- Should exit 3 get the warning that names `--step`? It has no doses to put in steps, so for now
-  it's the same with the option as without it.
+None.
 
 ## Rules that must always hold
 

@@ -191,10 +191,14 @@ the doses are only tested. So is turning a number into the figure that's printed
   to 13 digits, for pH -1 to 15, total carbonate of 1e-15 to 100 mol/L, and constants of 1e-15 to 1
   after correction for activity. There H+ and OH- match the pH too, if hydrogen's coefficient is
   0.01 to 100 and water's constant is 1e-20 to 1.
-- Doses in steps are the solver's doses, each rounded up to the next multiple of the step. One of 0
-  stays 0. The short report has those doses, and the pH and the index that they give.
-- Rounded doses are only judged to miss the targets if they're more than 1e-6 off, and you then get
-  the long report.
+- With `--step`, water that's already within 1e-6 of both targets never gets a step. Unless it's
+  refused or gets exit 3, it gets 0 of each, or the long report if its balance can't be confirmed.
+- For other water, doses in steps are the solver's doses, each rounded up to the next multiple of
+  the step. They're only higher multiples if those miss and both are above 0, and each is then
+  within 10 mg/L of the solver's. A dose of 0 stays 0.
+- The short report has the doses in steps, and the pH and the index that they give.
+- Steps are only judged to miss the targets if the rounded doses are more than 1e-6 off, and you
+  then get the long report. That no higher pair would land is only tested.
 - The command solves the problem that it read, and prints the analysis first. If the output can be
   written, the report ends with the solver's answer, and the exit code is 0 for doses and 1 for a
   refusal. A problem that gets no answer never exits with 0 or 1.
@@ -218,8 +222,8 @@ except as noted.
   lower and an index that's higher, each by at least 5e-7, or the closest doses are tried instead.
 - Each pair that a refusal offers is solved first, and must get doses. If it doesn't, its line is
   left out, and the exit code is still 1.
-- Doses in steps are solved forward again, and get the first of these checks. If they fail it, you
-  get the unrounded doses and a warning.
+- Doses in steps are solved forward again, and get the first of these checks. With 0 of each, it's
+  the water as analyzed that's checked. If no steps pass, you get the unrounded doses and a warning.
 
 The checks use the solver's own formulas for the species and the index, so a mistake in those would
 pass them. That a refusal's check rules out all doses also rests on an argument, which isn't proved:
@@ -235,7 +239,9 @@ the index and lowers the net charge.
   whenever it will do. test/ranges.py looks for such doses in the same model.
 - That a refusal's pairs are the lowest index and the highest pH, that they're printed as they were
   solved, and that a line is only left out if it would get no doses.
-- That rounded doses are only called too extreme if they are, and that the short report's pH and
+- That higher steps are found whenever a pair lands, and have the least lime and then the least
+  acid. One test tries every pair, and test/steps.py works back from the targets in the model.
+- That doses in steps are only called too extreme if they are, and that the short report's pH and
   index are right to six decimals. test/steps.py solves forward from the printed doses in the model.
 - That the checks allow for rounding, so that numbers too extreme for a float get no answer and not
   a wrong one. The allowances are estimates, and not proved bounds.
