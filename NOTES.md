@@ -23,8 +23,8 @@ A target is a number or a range, and a range's ends count as inside it.
    rule 11 makes them 0. If the rounded doses miss and both are above 0, each may be up to 10 mg/L
    above its least dose, and I get the pair that lands with the least lime, and then the least acid.
 9. Either pair that a refusal says can be reached gets doses when I copy it as my targets.
-10. The short report's doses are multiples of my step, and its pH and index are those that they give,
-    as they're printed.
+10. The short report's doses are multiples of my step, and its pH and index are those that they
+    give, as they're printed.
 11. I'm never given a step of either chemical for water that's already within 1e-6 of both targets,
     beyond rounding.
 

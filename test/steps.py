@@ -72,7 +72,8 @@ def first_pair_to_land(model, least, step):
     own, *for_phs = (alkalinity(model, TEN**-ph) for ph in (model.analysis["ph"], *phs))
     ratios = [TEN**index for index in indexes]
 
-    for count in range(math.ceil(least["Lime"] / step), int((least["Lime"] + MAX_EXTRA) / step) + 1):
+    first, last = math.ceil(least["Lime"] / step), math.floor((least["Lime"] + MAX_EXTRA) / step)
+    for count in range(first, last + 1):
         lime = count * step / MOLAR_MASS["Lime"]
         for_indexes = [alkalinity(model, activity_for(model, ratio, lime)) for ratio in ratios]
         low = (own + 2 * lime - min(for_phs[1], for_indexes[1])) * MOLAR_MASS["Acid"]
@@ -158,8 +159,8 @@ def taking_both(problem):
     lime = Decimal(magnitude(-5, -2.5))
     acid = lime * Decimal(random.uniform(1, 3))
     ph, index = map(float, Model(json.dumps(problem)).forward(lime, acid))
-    below, above = magnitude(-2, 0), magnitude(-2, 0)
-    return with_target(problem, {"min": ph - below, "max": ph}, {"min": index, "max": index + above})
+    low_ph, high_index = ph - magnitude(-2, 0), index + magnitude(-2, 0)
+    return with_target(problem, {"min": low_ph, "max": ph}, {"min": index, "max": high_index})
 
 
 def check_longest_search():
