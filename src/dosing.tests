@@ -1,23 +1,22 @@
 import ./equilibrium { Coefficients, Constants }
-import ./samples { Sample, Step, between, coefficients, constants, magnitude, soft_water }
+import ./samples {
+  Position, Sample, between, coefficients, constants, equilibria, magnitude, soft_water, water_of,
+}
 import ./water { Trial }
-
-fn equilibria() -> Equilibria { Equilibria(constants, coefficients) }
-fn water_of(analysis: Analysis) -> Water { RawWater(equilibria(), analysis).water }
 
 fn outcome_for(analysis: Analysis, ph: F64, saturation_index: F64) -> Outcome {
   solve(equilibria(), water_of(analysis), Target { ph, saturation_index })
 }
 
 // A quarter of the generated doses are exactly 0, which is the edge of what can be reached.
-fn dose_at(step: Step) -> F64 {
-  if step % 4 == 0 { 0.0 } else { magnitude(-8.0, -1.0, step) }
+fn dose_at(position: Position) -> F64 {
+  if position % 4 == 0 { 0.0 } else { magnitude(-8.0, -1.0, position) }
 }
 
 test "whatever some doses reach is never refused, and gives those doses back" (
   sample: Sample,
-  lime: Step,
-  acid: Step,
+  lime: Position,
+  acid: Position,
 ) {
   doses = Doses { lime: dose_at(lime), acid: dose_at(acid) }
   goal = water_of(sample.analysis()).dosed(equilibria(), doses)
@@ -29,24 +28,24 @@ test "whatever some doses reach is never refused, and gives those doses back" (
 }
 
 // A fifth of the generated offsets are at one end or the other.
-fn offset_at(step: Step) -> F64 { between(-6.25e-7, 6.25e-7, step).clamp(-5e-7, 5e-7) }
+fn offset_at(position: Position) -> F64 { between(-6.25e-7, 6.25e-7, position).clamp(-5e-7, 5e-7) }
 
 // No doses, lime alone and acid alone give the edge of what can be reached.
-type Edge = untreated | lime(Step) | acid(Step)
+type Edge = untreated | lime(Position) | acid(Position)
 
 fn Edge.doses(self) -> Doses {
   match self {
     :untreated => Doses { lime: 0.0, acid: 0.0 }
-    :lime(step) => Doses { lime: magnitude(-14.0, -1.0, step), acid: 0.0 }
-    :acid(step) => Doses { lime: 0.0, acid: magnitude(-14.0, -1.0, step) }
+    :lime(position) => Doses { lime: magnitude(-14.0, -1.0, position), acid: 0.0 }
+    :acid(position) => Doses { lime: 0.0, acid: magnitude(-14.0, -1.0, position) }
   }
 }
 
 test "targets within 5e-7 of what some doses reach get doses" (
   sample: Sample,
   edge: Edge,
-  ph: Step,
-  index: Step,
+  ph: Position,
+  index: Position,
 ) {
   water = water_of(sample.analysis())
   goal = water.dosed(equilibria(), edge.doses())
@@ -70,10 +69,10 @@ test "targets within 5e-7 of what some doses reach get doses" (
 test "targets more than 1e-6 beyond what any doses reach are refused" (
   sample: Sample,
   edge: Edge,
-  step: Step,
+  position: Position,
 ) {
   goal = water_of(sample.analysis()).dosed(equilibria(), edge.doses())
-  gap = 1e-6 + magnitude(-12.0, 0.0, step)
+  gap = 1e-6 + magnitude(-12.0, 0.0, position)
   expect outcome_for(sample.analysis(), goal.ph + gap, goal.saturation_index - gap)
     is :negative_dose(_)
 }
@@ -121,7 +120,7 @@ test "water that's already on target needs no doses" (sample: Sample) {
   expect plan.doses == Doses { lime: 0.0, acid: 0.0 }
 }
 
-test "an imbalance never changes the doses" (sample: Sample, ph: Step) {
+test "an imbalance never changes the doses" (sample: Sample, ph: Position) {
   target_ph = between(8.0, 9.0, ph)
   analysis = Analysis { ..soft_water, other_ions: sample.analysis().other_ions }
   :reached(plan) = outcome_for(analysis, target_ph, 1.0) else panic("it was refused")
@@ -217,9 +216,9 @@ test "the check rejects water that misses a target or is out of balance" {
 
 test "the check rejects any refusal of targets that some doses reach" (
   sample: Sample,
-  lime: Step,
-  acid: Step,
-  blamed: Step,
+  lime: Position,
+  acid: Position,
+  blamed: Position,
 ) {
   water = water_of(sample.analysis())
   doses = Doses { lime: magnitude(-8.0, -1.0, lime), acid: magnitude(-8.0, -1.0, acid) }
@@ -244,7 +243,7 @@ test "the check rejects a refusal that blames both chemicals when one is the obs
 
 test "a dose that's negative by more than rounding passes the check, and is refused if it's far" (
   sample: Sample,
-  shift: Step,
+  shift: Position,
 ) {
   analysis = sample.analysis()
   water = water_of(analysis)

@@ -1,17 +1,13 @@
 import ./analysis { Analysis }
-import ./samples { Sample, Step, coefficients, constants, magnitude, soft_water }
-import ./water { RawWater }
-
-fn equilibria() -> Equilibria { Equilibria(constants, coefficients) }
-fn water_of(analysis: Analysis) -> Water { RawWater(equilibria(), analysis).water }
+import ./samples { Position, Sample, equilibria, magnitude, soft_water, water_of }
 
 test "the pH or the index that one chemical reaches gives back its dose, and the other figure" (
   sample: Sample,
-  step: Step,
+  position: Position,
   is_lime: Bool,
 ) {
   water = water_of(sample.analysis())
-  dose = magnitude(-8.0, -1.0, step)
+  dose = magnitude(-8.0, -1.0, position)
   doses = if is_lime { Doses { lime: dose, acid: 0.0 } } else { Doses { lime: 0.0, acid: dose } }
   goal = water.dosed(equilibria(), doses)
 
@@ -29,8 +25,8 @@ test "the pH or the index that one chemical reaches gives back its dose, and the
 
 test "both chemicals together reach no lower index and no higher pH" (
   sample: Sample,
-  lime: Step,
-  acid: Step,
+  lime: Position,
+  acid: Position,
 ) {
   water = water_of(sample.analysis())
   doses = Doses { lime: magnitude(-8.0, -1.0, lime), acid: magnitude(-8.0, -1.0, acid) }

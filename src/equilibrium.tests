@@ -1,8 +1,11 @@
-import ./samples { Step, between, coefficients, constants, is_close, magnitude }
+import ./samples { Position, between, coefficients, constants, is_close, magnitude }
 
-test "the species obey each law of mass action, and add up" (ph_step: Step, total_step: Step) {
-  h = antilog(-between(-1.0, 15.0, ph_step))
-  total = magnitude(-9.0, 0.0, total_step)
+test "the species obey each law of mass action, and add up" (
+  ph_position: Position,
+  total_position: Position,
+) {
+  h = antilog(-between(-1.0, 15.0, ph_position))
+  total = magnitude(-9.0, 0.0, total_position)
   species = Equilibria(constants, coefficients).species(total, h)
 
   carbonic_acid = 1.01 * species.carbonic_acid

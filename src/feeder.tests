@@ -1,10 +1,6 @@
 import ./analysis { Analysis }
 import ./ranges { Range }
-import ./samples { Sample, between, coefficients, constants, magnitude, soft_water }
-import ./water { RawWater }
-
-fn equilibria() -> Equilibria { Equilibria(constants, coefficients) }
-fn water_of(analysis: Analysis) -> Water { RawWater(equilibria(), analysis).water }
+import ./samples { Position, Sample, between, equilibria, magnitude, soft_water, water_of }
 
 fn stepping_for(analysis: Analysis, ph: Range, saturation_index: Range, step: Step?) -> Stepping {
   (raw, wanted) = (water_of(analysis), Ranges { ph, saturation_index })
@@ -27,7 +23,7 @@ fn is_next_step(setting: MgPerL, mg_per_l: F64, step: Step) -> Bool {
 
 test "doses that can't overshoot are always given in steps, with the water that they give" (
   sample: Sample,
-  rise: samples.Step,
+  rise: Position,
   step: Step,
 ) {
   raw = water_of(sample.analysis())
@@ -116,10 +112,10 @@ fn first_pair_to_land(raw: Water, wanted: Ranges, least: Doses, step: Step) -> (
 
 test "both chemicals get the pair that lands with the least lime, and then the least acid" (
   sample: Sample,
-  lime: samples.Step,
-  acid: samples.Step,
-  ph_width: samples.Step,
-  index_width: samples.Step,
+  lime: Position,
+  acid: Position,
+  ph_width: Position,
+  index_width: Position,
 ) {
   step: Step = each(0.25, 1, 3.7, 15)
   raw = water_of(sample.analysis())

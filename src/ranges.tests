@@ -1,10 +1,9 @@
 import ./analysis { Analysis }
 import ./equilibrium { Constants }
-import ./samples { Sample, Step, between, coefficients, constants, magnitude, soft_water }
+import ./samples {
+  Position, Sample, between, coefficients, constants, equilibria, magnitude, soft_water, water_of,
+}
 import ./water { RawWater }
-
-fn equilibria() -> Equilibria { Equilibria(constants, coefficients) }
-fn water_of(analysis: Analysis) -> Water { RawWater(equilibria(), analysis).water }
 
 fn outcome_for(analysis: Analysis, ph: Range, saturation_index: Range) -> Outcome {
   solve(equilibria(), water_of(analysis), Ranges { ph, saturation_index })
@@ -20,13 +19,13 @@ fn as_numbers(analysis: Analysis, ph: F64, saturation_index: F64) -> Outcome {
 }
 
 // How far a generated range reaches from a value, on one side.
-type Margin = unlimited | zero | some_way(Step)
+type Margin = unlimited | zero | some_way(Position)
 
 fn Margin.from(self, x: F64, sign: F64) -> Finite? {
   match self {
     :unlimited => none
     :zero => x
-    :some_way(step) => x + sign * magnitude(-8.0, 1.0, step)
+    :some_way(position) => x + sign * magnitude(-8.0, 1.0, position)
   }
 }
 
@@ -48,15 +47,15 @@ fn Lack.of(self, sample: Sample) -> Analysis {
   }
 }
 
-fn dose_at(step: Step?) -> F64 {
-  if step is some(at) { magnitude(-8.0, -1.0, at) } else { 0.0 }
+fn dose_at(position: Position?) -> F64 {
+  if position is some(at) { magnitude(-8.0, -1.0, at) } else { 0.0 }
 }
 
 test "ranges that some doses land in get no more of either chemical" (
   sample: Sample,
   lack: Lack,
-  lime: Step?,
-  acid: Step?,
+  lime: Position?,
+  acid: Position?,
   ph: Margins,
   index: Margins,
 ) {
@@ -83,9 +82,9 @@ test "water that's inside both ranges, or at their ends, gets exactly no doses" 
 
 test "ranges within 5e-7 of what one chemical reaches get no more than one" (
   sample: Sample,
-  dose: Step?,
+  dose: Position?,
   is_lime: Bool,
-  gap: Step,
+  gap: Position,
   ph: Margin,
   index: Margin,
 ) {
@@ -106,12 +105,12 @@ test "ranges within 5e-7 of what one chemical reaches get no more than one" (
 
 test "ranges that take both chemicals, or are out of reach, get their nearest corner's answer" (
   sample: Sample,
-  step: Step,
-  gap: Step,
+  position: Position,
+  gap: Position,
   ph_margin: Margin,
   index_margin: Margin,
 ) {
-  (analysis, edge_ph) = (sample.analysis(), between(7.0, 12.0, step))
+  (analysis, edge_ph) = (sample.analysis(), between(7.0, 12.0, position))
   edge_index = edge.lowest_index(equilibria(), water_of(analysis), edge_ph)
 
   // The corner is more than 1e-6 off the edge in both pH and index, on one side or the other.

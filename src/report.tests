@@ -1,7 +1,7 @@
 import ./analysis { Analysis, Ion }
 import ./dosing { Target }
 import ./equilibrium { BeyondPrecision, Constants, Equilibria }
-import ./samples { Step, between, constants, ideal_coefficients, magnitude }
+import ./samples { Position, between, constants, ideal_coefficients, magnitude }
 
 // At pH 7, these make H+ equal OH-, and split carbonate 1 : 10 : 1, for 1 equivalent a mole.
 fn round_equilibria() -> Equilibria {
@@ -54,12 +54,12 @@ test "only a chemical whose dose is below 0 is blamed" {
 }
 
 test "every figure in the report is finite, however large or small the amounts" (
-  calcium: Step,
-  carbonate: Step,
-  sodium: Step,
-  ph: Step,
+  calcium: Position,
+  carbonate: Position,
+  sodium: Position,
+  ph: Position,
 ) {
-  amounts = [calcium, carbonate, sodium].map(step => magnitude(-307.0, 307.0, step))
+  amounts = [calcium, carbonate, sodium].map(position => magnitude(-307.0, 307.0, position))
   target = Target { ph: between(-1.0, 15.0, ph), saturation_index: 0.0 }
   raw = neutral_water(amounts[0], amounts[1], amounts[2], 0.0) catch BeyondPrecision(_) { return }
   var report = analysis(raw)
@@ -79,8 +79,10 @@ test "a line that can't be reached is left out, and the heading goes with the la
     == "\nWhat can be reached\n  At index 0.000000, the highest pH is 8.300000\n"
 }
 
-test "a figure that's rounded to six decimals reads back from the report as it was" (step: Step) {
-  figure = (each(-1.0, 1.0) * magnitude(-7.0, 6.5, step)).round_to(6)
+test "a figure that's rounded to six decimals reads back from the report as it was" (
+  position: Position,
+) {
+  figure = (each(-1.0, 1.0) * magnitude(-7.0, 6.5, position)).round_to(6)
   expect fixed(figure).to_float() == figure
 }
 

@@ -1,6 +1,7 @@
 // Inputs that the tests share.
 import ./analysis { Analysis, Ion }
-import ./equilibrium { Coefficients, Constants }
+import ./equilibrium { Coefficients, Constants, Equilibria }
+import ./water { RawWater, Water }
 
 // Calcite and fresh water at 25 C.
 pub const constants = Constants { pk1: 6.35, pk2: 10.33, pkw: 14.0, pksp: 8.48 }
@@ -36,20 +37,33 @@ pub const soft_water = Analysis {
   ],
 }
 
+pub fn equilibria() -> Equilibria { Equilibria(constants, coefficients) }
+pub fn water_of(analysis: Analysis) -> Water { RawWater(equilibria(), analysis).water }
+
 // A generated position in a range.
-pub type Step = Int where 0 <= it <= 1000
+pub type Position = Int where 0 <= it <= 1000
 
-pub fn between(low: F64, high: F64, step: Step) -> F64 { low + (high - low) * F64(step) / 1000.0 }
+pub fn between(low: F64, high: F64, position: Position) -> F64 {
+  low + (high - low) * F64(position) / 1000.0
+}
 
-// Spreads the steps evenly over the powers of ten from `low` to `high`.
-pub fn magnitude(low: F64, high: F64, step: Step) -> F64 { F64(10).pow(between(low, high, step)) }
+// Spreads the positions evenly over the powers of ten from `low` to `high`.
+pub fn magnitude(low: F64, high: F64, position: Position) -> F64 {
+  F64(10).pow(between(low, high, position))
+}
 
 pub fn is_close(actual: F64, expected: F64) -> Bool {
   actual.is_near(expected, 1e-12 * expected.abs())
 }
 
 // A generated water, from nearly pure to brine, whose analysis is seldom balanced.
-pub data Sample { ph: Step, calcium: Step, carbonate: Step, sodium: Step, sulfate: Step }
+pub data Sample {
+  ph: Position,
+  calcium: Position,
+  carbonate: Position,
+  sodium: Position,
+  sulfate: Position,
+}
 
 pub fn Sample.analysis(self) -> Analysis {
   Analysis {

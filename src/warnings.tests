@@ -1,7 +1,6 @@
 import ./dosing { Plan }
-import ./equilibrium { Equilibria }
-import ./samples { coefficients, constants, soft_water }
-import ./water { Doses, RawWater }
+import ./samples { soft_water, water_of }
+import ./water { Doses }
 
 const example: [u8] = embed "../examples/soft-water.json"
 
@@ -46,7 +45,7 @@ test "an imbalance gets a warning only beyond 10%, however its floats round" (si
 
 test "lime gets a warning only if it's given, and above 0.002 mol/L" {
   (lime, count) = each((0.0, 0), (0.002, 0), (0.0020000000000000005, 1))
-  treated = RawWater(Equilibria(constants, coefficients), soft_water).water
+  treated = water_of(soft_water)
   expect about_doses(:reached(Plan { doses: Doses { lime, acid: 1.0 }, treated })).size == count
   expect about_doses(:negative_dose(needed: Doses { lime, acid: -1.0 })).is_empty()
 }

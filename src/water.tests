@@ -1,8 +1,7 @@
 import ./samples {
-  Sample, Step, coefficients, constants, ideal_coefficients, is_close, magnitude, soft_water,
+  Position, Sample, constants, equilibria, ideal_coefficients, is_close, magnitude, soft_water,
+  water_of,
 }
-
-fn equilibria() -> Equilibria { Equilibria(constants, coefficients) }
 
 test "an analysis with too much positive charge gets an inert anion" {
   raw = RawWater(equilibria(), soft_water)
@@ -17,7 +16,7 @@ test "an analysis with too much negative charge gets an inert cation" {
 }
 
 test "the inert ion balances any analysis, at its measured pH" (sample: Sample) {
-  water = RawWater(equilibria(), sample.analysis()).water
+  water = water_of(sample.analysis())
   expect water.charges().net().abs() <= 1e-14
   expect is_close(water.ph, sample.analysis().ph)
 }
@@ -66,7 +65,7 @@ test "charges that are too large to show 1e-10 aren't called balanced" {
 }
 
 test "a pH isn't sure if rounding could hide the change of sign on either side" {
-  water = RawWater(equilibria(), soft_water).water
+  water = water_of(soft_water)
   expect water.has_sure_ph(equilibria(), 1e-7)
 
   // This leaves 1e-17 eq/L at one end of the margin, where rounding may be 2e-17.
@@ -79,7 +78,7 @@ test "a pH isn't sure if rounding could hide the change of sign on either side" 
 
 test "a trial at a water's own pH and calcium finds it as it is" (sample: Sample) {
   analysis = sample.analysis()
-  water = RawWater(equilibria(), analysis).water
+  water = water_of(analysis)
   trial = water.trial(equilibria(), analysis.ph, analysis.calcium_mol_per_l)
   expect trial.saturation_index == water.saturation_index and trial.net_charge.abs() <= 1e-16
 
@@ -89,7 +88,7 @@ test "a trial at a water's own pH and calcium finds it as it is" (sample: Sample
 }
 
 test "a negative amount can't make up a balance" {
-  var water = RawWater(equilibria(), soft_water).water
+  var water = water_of(soft_water)
   expect water.is_in_balance(1e-10)
   water.totals.acid_anion -= 1e-4
   water.species.bicarbonate += 1e-4
@@ -117,7 +116,7 @@ test "an index that underflows is reported, and isn't shown as minus infinity" {
 }
 
 test "with no doses, solving forward gives back the measured pH" (sample: Sample) {
-  water = RawWater(equilibria(), sample.analysis()).water
+  water = water_of(sample.analysis())
   expect water.dosed(equilibria(), Doses { lime: 0.0, acid: 0.0 }).ph.is_near(water.ph, 1e-8)
 }
 
@@ -136,9 +135,12 @@ test "pure water takes the textbook pH of a strong acid or base" {
   expect pure.dosed(ideal, Doses { lime: 0.0, acid: 1e-8 }).ph.is_near(6.9783, 1e-4)
 }
 
-test "lime raises the pH, acid lowers it, and the charges balance" (sample: Sample, step: Step) {
-  water = RawWater(equilibria(), sample.analysis()).water
-  dose = magnitude(-8.0, 0.0, step)
+test "lime raises the pH, acid lowers it, and the charges balance" (
+  sample: Sample,
+  position: Position,
+) {
+  water = water_of(sample.analysis())
+  dose = magnitude(-8.0, 0.0, position)
   limed = water.dosed(equilibria(), Doses { lime: dose, acid: 0.0 })
   acidified = water.dosed(equilibria(), Doses { lime: 0.0, acid: dose })
   expect acidified.ph < water.ph < limed.ph
@@ -147,6 +149,6 @@ test "lime raises the pH, acid lowers it, and the charges balance" (sample: Samp
 
 test "a brine's other ions don't blur the pH that's solved for" {
   analysis = Sample { ph: 500, calcium: 0, carbonate: 0, sodium: 1000, sulfate: 1000 }.analysis()
-  water = RawWater(equilibria(), analysis).water
+  water = water_of(analysis)
   expect water.dosed(equilibria(), Doses { lime: 0.0, acid: 0.0 }).ph.is_near(7.0, 1e-14)
 }

@@ -1,10 +1,6 @@
 import ./analysis { Analysis }
 import ./ranges { Range }
-import ./samples { Sample, Step, between, coefficients, constants, soft_water }
-import ./water { RawWater }
-
-fn equilibria() -> Equilibria { Equilibria(constants, coefficients) }
-fn water_of(analysis: Analysis) -> Water { RawWater(equilibria(), analysis).water }
+import ./samples { Position, Sample, between, equilibria, soft_water, water_of }
 
 fn way_out_of(water: Water, target: Target) -> WayOut {
   wanted = Ranges {
@@ -27,8 +23,8 @@ fn just_beyond(pair: Target) -> Target {
 test "each pair keeps one target, and is as far as the other can go" (
   sample: Sample,
   has_calcium: Bool,
-  ph: Step,
-  shortfall: Step,
+  ph: Position,
+  shortfall: Position,
 ) {
   var analysis = sample.analysis()
   if not has_calcium { analysis.calcium_mol_per_l = 0.0 }
