@@ -1,19 +1,17 @@
 // These tests run the real main on a simulated machine.
 import server/scenarios { CommandResult, run_command, start_command }
+import ./inputs { Input, band }
 
-const example_bytes: [u8] = embed "../examples/soft-water.json"
 const example_report: [u8] = embed "../examples/soft-water.txt"
 
-fn example() -> Text { example_bytes.utf8_lossy() }
-
 fn with_tool(scene: fn()) {
-  scenarios.run(main, autostart: false, files: [("water.json", example())], scene)
+  scenarios.run(main, autostart: false, files: [("water.json", Input {}.json())], scene)
 }
 
-// Runs the example with one piece of its text replaced.
-fn run_with(piece: Str, replacement: Str) -> CommandResult {
-  expect example().count(piece) == 1
-  run_command("-", input: example().replace(piece, replacement))
+fn run_with(input: Input) -> CommandResult { run_command("-", input.json()) }
+
+fn run_in_steps(step: Str, input: Input) -> CommandResult {
+  run_command("--step {step} -", input.json())
 }
 
 const analysis_section = """
@@ -27,12 +25,8 @@ const analysis_section = """
 test "the example is reported, from a file or from standard input" with scenarios {
   with_tool(() => {
     expect run_command("water.json") == CommandResult { stdout: example_report.utf8_lossy() }
-    expect run_command("-", input: example()) == run_command("water.json")
+    expect run_with(Input {}) == run_command("water.json")
   })
-}
-
-fn run_for_target(ph: F64, index: F64) -> CommandResult {
-  run_with(`8.3, "saturation_index": 0.2`, "{ph}, \"saturation_index\": {index}")
 }
 
 const no_lime = "  Lime  0.0000000000000000e+00 mol/L (0.000 mg/L as Ca(OH)2)\n"
@@ -50,7 +44,7 @@ fn treated_section(ph: F64, index: F64) -> Text {
 
 test "a water's own pH and index, copied from its report, take no doses" with scenarios {
   with_tool(() => {
-    run = run_for_target(7.2, -1.147024)
+    run = run_with(Input { target_ph: "7.2", target_index: "-1.147024" })
     expect run.exit_code == 0 and run.stderr == ""
     expect run.stdout.starts_with(
       "{analysis_section}\nDoses\n{no_lime}{no_acid}{treated_section(7.2, -1.147024)}"
@@ -66,26 +60,22 @@ test "what one chemical reaches, to six decimals, takes that chemical alone" wit
   )
 
   with_tool(() => {
-    run = run_for_target(ph, index)
+    run = run_with(Input { target_ph: "{ph}", target_index: "{index}" })
     expect run.exit_code == 0 and run.stderr == ""
     expect run.stdout.contains(doses + treated_section(ph, index))
     expect run.stdout.contains(no_lime) == (ph < 7.2)
   })
 }
 
-fn run_for_ranges(ph: Str, index: Str) -> CommandResult {
-  run_with(`8.3, "saturation_index": 0.2`, "{ph}, \"saturation_index\": {index}")
-}
-
 test "ranges that one chemical reaches get the least of it, and none of the other" with scenarios {
-  (ph, index, doses, treated_ph, treated_index) = each(
+  (target_ph, target_index, doses, treated_ph, treated_index) = each(
     (`{"min": 7.5, "max": 8.5}`, `{"min": 0, "max": 0.3}`, "5.114 mg/L as Ca(OH)2", 8.232788, 0.0),
     ("8.3", `{}`, "5.271 mg/L as Ca(OH)2", 8.3, 0.069249),
     (`{}`, `{"max": -1.5}`, "4.133 mg/L as HCl", 6.895668, -1.5),
   )
 
   with_tool(() => {
-    run = run_for_ranges(ph, index)
+    run = run_with(Input { target_ph, target_index })
     expect run.exit_code == 0 and run.stderr == "" and run.stdout.contains("({doses})\n")
     expect run.stdout.contains(if treated_ph > 7.2 { no_acid } else { no_lime })
     expect run.stdout.contains(treated_section(treated_ph, treated_index))
@@ -94,30 +84,40 @@ test "ranges that one chemical reaches get the least of it, and none of the othe
 
 test "water that's inside both ranges, at the end of one, takes no doses" with scenarios {
   with_tool(() => {
-    run = run_for_ranges(`{"min": 7.2}`, `{"max": 0}`)
+    run = run_with(Input { target_ph: `{"min": 7.2}`, target_index: `{"max": 0}` })
     expect run.exit_code == 0 and run.stderr == ""
-    expect run == run_for_target(7.2, -1.147024)
+    expect run == run_with(Input { target_ph: "7.2", target_index: "-1.147024" })
   })
 }
 
 test "ranges that take both chemicals get the report and warnings of a corner" with scenarios {
   with_tool(() => {
-    expect run_for_ranges(`{"min": 7.5, "max": 8.3}`, `{"min": 0.2, "max": 0.5}`)
-      == CommandResult { stdout: example_report.utf8_lossy() }
-    expect run_for_ranges(`{"max": 7.5}`, `{"min": 0.2}`) == run_for_target(7.5, 0.2)
+    input = Input {
+      target_ph: `{"min": 7.5, "max": 8.3}`,
+      target_index: `{"min": 0.2, "max": 0.5}`,
+    }
+
+    expect run_with(input) == CommandResult { stdout: example_report.utf8_lossy() }
+    expect run_with(Input { target_ph: `{"max": 7.5}`, target_index: `{"min": 0.2}` })
+      == run_with(Input { target_ph: "7.5", target_index: "0.2" })
   })
 }
 
 test "ranges that no doses land in get the answer for the other corner" with scenarios {
   (ph, index, exit_code) = each((8.3, 0.0, 1), (7.0, -1.4, 1), (8.263884, 0.032066, 0))
   with_tool(() => {
-    run = run_for_ranges("\{\"min\": {ph}, \"max\": 9}", "\{\"max\": {index}}")
-    expect run.exit_code == exit_code and run == run_for_target(ph, index)
+    run = run_with(Input {
+      target_ph: "\{\"min\": {ph}, \"max\": 9}",
+      target_index: "\{\"max\": {index}}",
+    })
+
+    expect run.exit_code == exit_code
+      and run == run_with(Input { target_ph: "{ph}", target_index: "{index}" })
   })
 }
 
 test "water with no carbonate is only refused if the index has a min" with scenarios {
-  (index, exit_code, text) = each(
+  (target_index, exit_code, text) = each(
     (
       `{"min": 0}`,
       1,
@@ -127,8 +127,7 @@ test "water with no carbonate is only refused if the index has a min" with scena
   )
 
   with_tool(() => {
-    input = example().replace("0.0012", "0").replace("8.3", `{"min": 7.5, "max": 8.5}`)
-    run = run_command("-", input.replace("0.2}", "{index}}"))
+    run = run_with(Input { ..band, carbonate: "0", target_index })
     expect run.exit_code == exit_code and run.stdout.contains("{text}\n")
   })
 }
@@ -146,9 +145,9 @@ test "a bad range exits with 2, prints no report and names its target" with scen
     "[7, 9]",
   )
 
-  (ph, index, name) = each((range, `{}`, "ph"), (`{}`, range, "saturation_index"))
+  (target_ph, target_index, name) = each((range, `{}`, "ph"), (`{}`, range, "saturation_index"))
   with_tool(() => {
-    run = run_for_ranges(ph, index)
+    run = run_with(Input { target_ph, target_index })
     expect run.exit_code == 2 and run.stdout == ""
     expect run.stderr.starts_with("limedose: invalid input: \"target.{name}")
   })
@@ -172,7 +171,7 @@ fn refused_with(reasons: Str, way_out: Str) -> CommandResult {
 
 test "a refusal names lime alone" with scenarios {
   with_tool(() => {
-    expect run_for_target(7.0, -1.4) == refused_with(
+    expect run_with(Input { target_ph: "7", target_index: "-1.4" }) == refused_with(
       [
         "  Lime is an obstacle: it would take -2.1780652290916971e-05 mol/L (-1.614 mg/L as Ca(OH)2).",
         "    The water already has more calcium than the targets allow.",
@@ -184,7 +183,7 @@ test "a refusal names lime alone" with scenarios {
 
 test "a refusal names acid alone" with scenarios {
   with_tool(() => {
-    expect run_for_target(8.3, 0.0) == refused_with(
+    expect run_with(Input { target_ph: "8.3", target_index: "0" }) == refused_with(
       [
         "  Acid is an obstacle: it would take -1.3888137225875538e-04 eq/L (-5.064 mg/L as HCl).",
         "    The lime that the targets allow leaves the pH too low, and acid only lowers it.",
@@ -196,7 +195,7 @@ test "a refusal names acid alone" with scenarios {
 
 test "a refusal names both chemicals" with scenarios {
   with_tool(() => {
-    expect run_for_target(9.0, -1.0) == refused_with(
+    expect run_with(Input { target_ph: "9", target_index: "-1" }) == refused_with(
       [
         "  Lime is an obstacle: it would take -3.9170172876874673e-04 mol/L (-29.022 mg/L as Ca(OH)2).",
         "    The water already has more calcium than the targets allow.",
@@ -210,7 +209,7 @@ test "a refusal names both chemicals" with scenarios {
 
 test "an index that's 6e-6 below the water's own is refused" with scenarios {
   with_tool(() => {
-    expect run_for_target(7.2, -1.14703) == refused_with(
+    expect run_with(Input { target_ph: "7.2", target_index: "-1.14703" }) == refused_with(
       [
         "  Lime is an obstacle: it would take -5.5509594210686325e-09 mol/L (-0.000 mg/L as Ca(OH)2).",
         "    The water already has more calcium than the targets allow.",
@@ -225,7 +224,8 @@ test "an index that's 6e-6 below the water's own is refused" with scenarios {
 // At this index, the example's own calcium is just what a pH of 8.3 takes.
 test "a refusal doesn't name lime when it takes exactly none" with scenarios {
   with_tool(() => {
-    expect run_for_target(8.3, -0.0018437067931666156) == refused_with(
+    input = Input { target_ph: "8.3", target_index: "-0.0018437067931666156" }
+    expect run_with(input) == refused_with(
       [
         "  Acid is an obstacle: it would take -1.4228482489417934e-04 eq/L (-5.188 mg/L as HCl).",
         "    The lime that the targets allow leaves the pH too low, and acid only lowers it.",
@@ -238,23 +238,21 @@ test "a refusal doesn't name lime when it takes exactly none" with scenarios {
 test "a refusal of ranges offers pairs from their corner, and each gets doses" with scenarios {
   (ph, index) = each((7.5, 0.594432), (7.228171, 0.3))
   with_tool(() => {
-    hard_water =
-      example().replace("7.2", "7.8").replace("0.0004", "0.0025").replace("0.0012", "0.005")
-    input = hard_water.replace("8.3", `{"min": 7.5, "max": 8.5}`)
-    run = run_command("-", input.replace("0.2}", `{"min": 0, "max": 0.3}}`))
+    hard_water = Input { ..band, ph: "7.8", calcium: "0.0025", carbonate: "0.005" }
+    run = run_with(hard_water)
     expect run.exit_code == 1
     expect run.stdout.contains("it would take -1.2308639794478948e-03 mol/L (-91.198 mg/L")
     expect run.stdout.contains("it would take -2.3020536994773910e-03 eq/L (-83.935 mg/L")
     expect run.stdout.ends_with("lowers it.\n" + way_out_section((7.5, 0.594432), (7.228171, 0.3)))
 
-    copied = run_command("-", hard_water.replace("8.3", "{ph}").replace("0.2}", "{index}}"))
+    copied = run_with(Input { ..hard_water, target_ph: "{ph}", target_index: "{index}" })
     expect copied.exit_code == 0 and copied.stdout.contains(treated_section(ph, index))
   })
 }
 
 test "a refusal leaves out a mass that's too large for a float" with scenarios {
   with_tool(() => {
-    run = run_with("0.0004", "1e305")
+    run = run_with(Input { calcium: "1e305" })
     expect run.exit_code == 1
     expect run.stdout.contains("Lime is an obstacle: it would take -9.9999999999999994e+304 mol/L.")
     expect run.stdout.contains("Acid is an obstacle: it would take -1.9999999999999999e+305 eq/L.")
@@ -264,7 +262,7 @@ test "a refusal leaves out a mass that's too large for a float" with scenarios {
 
 test "a refusal names missing carbonate" with scenarios {
   with_tool(() => {
-    run = run_with("0.0012", "0")
+    run = run_with(Input { carbonate: "0" })
     expect run.exit_code == 1 and run.stdout.contains("\n  Carbonate is the obstacle: ")
     expect run.stdout.ends_with("neither chemical adds any.\n")
   })
@@ -272,14 +270,14 @@ test "a refusal names missing carbonate" with scenarios {
 
 test "a shortage of positive charge is carried as a cation" with scenarios {
   with_tool(() => {
-    stdout = run_with("0.0005", "0").stdout
+    stdout = run_with(Input { sodium: "0" }).stdout
     expect stdout.contains("imbalance  -4.604874e-04 eq/L (-16.10%), carried as an inert cation\n")
   })
 }
 
 test "water with no calcium has no finite saturation index" with scenarios {
   with_tool(() => {
-    expect run_with("0.0004", "0").stdout.contains("Saturation index  minus infinity\n")
+    expect run_with(Input { calcium: "0" }).stdout.contains("Saturation index  minus infinity\n")
   })
 }
 
@@ -287,7 +285,7 @@ test "bad input exits with 2, and says what's wrong" with scenarios {
   with_tool(() => {
     expect run_command("x")
       == CommandResult { exit_code: 2, stderr: "limedose: \"x\": no such file or folder\n" }
-    expect run_with("0.0004", "-1") == CommandResult {
+    expect run_with(Input { calcium: "-1" }) == CommandResult {
       exit_code: 2,
       stderr: "limedose: invalid input: \"analysis.calcium_mol_per_l\": must be a finite number, 0 or more\n",
     }
@@ -298,9 +296,8 @@ test "bad input exits with 2, and says what's wrong" with scenarios {
 
 test "calcium among the other ions exits with 2, and says where it goes" with scenarios {
   with_tool(() => {
-    ion = `0.00015}, {"name": "Calcium", "charge": 2, "mol_per_l": 0.0004}`
-    input = example().replace("0.0004", "0").replace("0.00015}", ion)
-    expect run_command("-", input) == CommandResult {
+    extra_ion = `{"name": "Calcium", "charge": 2, "mol_per_l": 0.0004}`
+    expect run_with(Input { calcium: "0", extra_ion }) == CommandResult {
       exit_code: 2,
       stderr: "limedose: invalid input: take Calcium out of other_ions, since calcium_mol_per_l counts it\n",
     }
@@ -312,33 +309,34 @@ const beyond_precision =
 
 test "a constant that's too extreme exits with 3" with scenarios {
   with_tool(() => {
-    expect run_with("6.35", "635") == CommandResult { exit_code: 3, stderr: beyond_precision }
+    expect run_with(Input { pk1: "635" })
+      == CommandResult { exit_code: 3, stderr: beyond_precision }
   })
 }
 
 test "a target that's too extreme exits with 3, and gives no doses" with scenarios {
   with_tool(() => {
-    expect run_for_target(8.0, 30.0)
+    expect run_with(Input { target_ph: "8", target_index: "30" })
       == CommandResult { exit_code: 3, stdout: analysis_section, stderr: beyond_precision }
   })
 }
 
 // Each pair of changes cancels out, so the right doses are still the example's.
 test "numbers that a float holds too coarsely give no doses" with scenarios {
-  (pksp, piece, replacement) = each(
-    ("1000000000000008.48", `index": 0.2`, `index": 1000000000000000.2`),
-    ("329.48", `"calcium": 0.8`, `"calcium": 0.8e-321`),
+  input = each(
+    Input { pksp: "1000000000000008.48", target_index: "1000000000000000.2" },
+    Input { pksp: "329.48", calcium_coefficient: "0.8e-321" },
   )
 
   with_tool(() => {
-    input = example().replace("8.48", pksp).replace(piece, replacement)
-    expect run_command("-", input) == CommandResult { exit_code: 3, stderr: beyond_precision }
+    expect run_with(input) == CommandResult { exit_code: 3, stderr: beyond_precision }
   })
 }
 
 test "calcium that a float holds too coarsely gives no index" with scenarios {
   with_tool(() => {
-    expect run_with("0.0004", "4e-323") == CommandResult { exit_code: 3, stderr: beyond_precision }
+    expect run_with(Input { calcium: "4e-323" })
+      == CommandResult { exit_code: 3, stderr: beyond_precision }
   })
 }
 
@@ -350,7 +348,7 @@ const pk1_warning =
 
 test "a K that's typed for a pK is solved as written, with a warning" with scenarios {
   with_tool(() => {
-    run = run_with("6.35", "4.47e-07")
+    run = run_with(Input { pk1: "4.47e-07" })
     expect run.exit_code == 0 and run.stderr == pk1_warning
     expect run.stdout.contains("Lime  2.3008186203829804e-04 mol/L")
     expect run.stdout.contains("Acid  4.4602694357867795e-04 eq/L")
@@ -359,7 +357,15 @@ test "a K that's typed for a pK is solved as written, with a warning" with scena
 
 test "amounts in mmol/L are refused as written, with a warning for each field" with scenarios {
   with_tool(() => {
-    run = run_command("-", input: example().replace("0.000", "0.").replace("0.0012", "1.2"))
+    run = run_with(Input {
+      calcium: "0.4",
+      carbonate: "1.2",
+      sodium: "0.5",
+      magnesium: "0.2",
+      chloride: "0.3",
+      sulfate: "0.15",
+    })
+
     expect run.exit_code == 1 and run.stdout.contains("it would take -3.9999936334566860e-01 mol/L")
     expect run.stdout.ends_with(way_out_section((8.3, 6.06832), (4.410474, 0.2)))
     expect run.stderr == calcium_warning + calcium_warning.replace("calcium", "total_carbonate")
@@ -368,7 +374,7 @@ test "amounts in mmol/L are refused as written, with a warning for each field" w
 
 test "a coefficient that's a percentage is refused as written, with a warning" with scenarios {
   with_tool(() => {
-    run = run_with(`"calcium": 0.8`, `"calcium": 80`)
+    run = run_with(Input { calcium_coefficient: "80" })
     expect run.exit_code == 1 and run.stdout.contains("it would take -3.9363345668559185e-04 mol/L")
     expect run.stdout.ends_with(way_out_section((8.3, 2.069249), (6.657785, 0.2)))
     expect run.stderr
@@ -383,7 +389,7 @@ const lime_warning = "limedose: warning: the lime dose is above 0.002 mol/L, so 
 
 test "a large imbalance gets a warning, and the same doses" with scenarios {
   with_tool(() => {
-    run = run_with("0.0003", "0.003")
+    run = run_with(Input { chloride: "0.003" })
     expect run.exit_code == 0 and run.stderr == imbalance_warning
     expect run.stdout.contains("(-43.90%)") and run.stdout.contains("2.3665433144081418e-04 mol/L")
   })
@@ -392,25 +398,24 @@ test "a large imbalance gets a warning, and the same doses" with scenarios {
 test "an imbalance that's shown as 10.00% gets a warning if it's more" with scenarios {
   (sodium, stderr) = each(("0.0008294", ""), ("0.0008296", imbalance_warning))
   with_tool(() => {
-    run = run_with("0.0005", sodium)
+    run = run_with(Input { sodium })
     expect run.stdout.contains("(10.00%)") and run.stderr == stderr
   })
 }
 
 test "a large dose of lime is given, with a warning" with scenarios {
   with_tool(() => {
-    run = run_for_target(7.5, 0.2)
+    run = run_with(Input { target_ph: "7.5", target_index: "0.2" })
     expect run.exit_code == 0 and run.stderr == lime_warning
     expect run.stdout.contains("Lime  3.8004607284589627e-03 mol/L (281.588 mg/L as Ca(OH)2)")
   })
 }
 
 test "the warnings come in order, with doses, a refusal or exit 3" with scenarios {
-  (index, exit_code, last) =
+  (target_index, exit_code, last) =
     each(("3", 0, lime_warning), ("-3", 1, ""), ("30", 3, beyond_precision))
   with_tool(() => {
-    input = example().replace("0.0004", "0.06").replace("6.35", "0.5")
-    run = run_command("-", input.replace(`index": 0.2`, "index\": {index}"))
+    run = run_with(Input { calcium: "0.06", pk1: "0.5", target_index })
     expect run.exit_code == exit_code
     expect run.stderr == calcium_warning + pk1_warning + imbalance_warning + last
   })
@@ -418,104 +423,108 @@ test "the warnings come in order, with doses, a refusal or exit 3" with scenario
 
 test "the input's warnings come with exit 3, even before there's an analysis" with scenarios {
   with_tool(() => {
-    expect run_command("-", input: example().replace("6.35", "-635").replace("0.0004", "0.4"))
+    expect run_with(Input { calcium: "0.4", pk1: "-635" })
       == CommandResult { exit_code: 3, stderr: calcium_warning + pk1_warning + beyond_precision }
   })
 }
 
 test "bad input gets no warnings" with scenarios {
-  (good, bad) = each(("sodium", "Ca"), ("0.79", "0"))
+  doubtful = Input { pk1: "4.47e-07" }
+  input = each(
+    doubtful.json().replace("sodium", "Ca"),
+    Input { ..doubtful, carbonate_coefficient: "0" }.json(),
+  )
+
   with_tool(() => {
-    run = run_command("-", input: example().replace("6.35", "4.47e-07").replace(good, bad))
+    run = run_command("-", input)
     expect run.exit_code == 2 and run.stdout == "" and not run.stderr.contains("warning")
   })
-}
-
-fn with_targets(input: Str, ph: Str, index: Str) -> Text {
-  input.replace(`8.3, "saturation_index": 0.2`, "{ph}, \"saturation_index\": {index}")
 }
 
 fn short_report(lime: Str, acid: Str, ph: F64, index: F64) -> Text {
   "\nDoses\n  Lime  {lime} mg/L as Ca(OH)2\n  Acid  {acid} mg/L as HCl\n{treated_section(ph, index)}"
 }
 
-const band = (`{"min": 7.5, "max": 8.5}`, `{"min": 0, "max": 0.3}`)
-
 test "with a step, each dose is rounded up, in a short report" with scenarios {
-  (step, (ph, index), report) = each(
+  (step, input, report) = each(
     ("0.5", band, short_report("5.500", "0.000", 8.395573, 0.167383)),
-    ("0.25", (`{}`, `{"max": -1.5}`), short_report("0.000", "4.250", 6.88875, -1.508384)),
+    (
+      "0.25",
+      Input { target_ph: `{}`, target_index: `{"max": -1.5}` },
+      short_report("0.000", "4.250", 6.88875, -1.508384),
+    ),
     (
       "1",
-      (`{"min": 7.2, "max": 8.1}`, `{"min": 0, "max": 0.5}`),
+      Input { target_ph: `{"min": 7.2, "max": 8.1}`, target_index: `{"min": 0, "max": 0.5}` },
       short_report("18.000", "13.000", 8.098031, 0.001398),
     ),
     (
       "2",
-      (`{"min": 7, "max": 9}`, `{"min": -1.5, "max": 0}`),
+      Input { target_ph: `{"min": 7, "max": 9}`, target_index: `{"min": -1.5, "max": 0}` },
       short_report("0.000", "0.000", 7.2, -1.147024),
     ),
-    ("100", ("7.2", "-1.147024"), short_report("0.000", "0.000", 7.2, -1.147024)),
+    (
+      "100",
+      Input { target_ph: "7.2", target_index: "-1.147024" },
+      short_report("0.000", "0.000", 7.2, -1.147024),
+    ),
   )
 
   with_tool(() => {
-    expect run_command("--step {step} -", with_targets(example(), ph, index))
-      == CommandResult { stdout: analysis_section + report }
+    expect run_in_steps(step, input) == CommandResult { stdout: analysis_section + report }
   })
 }
 
 test "treated water that's given back, as it was printed, gets no step" with scenarios {
   with_tool(() => {
-    treated = example().replace("7.2", "8.281296").replace("0.0004", "0.0004705500682921")
-    run = run_command("--step 0.5 -", with_targets(treated, band.0, `{"min": 0.05, "max": 0.3}`))
+    treated = Input { ..band, ph: "8.281296", calcium: "0.0004705500682921" }
+    run = run_in_steps("0.5", Input { ..treated, target_index: `{"min": 0.05, "max": 0.3}` })
     expect run.exit_code == 0 and run.stderr == ""
     expect run.stdout.ends_with(short_report("0.000", "0.000", 8.281296, 0.05))
   })
 }
 
 test "a max that's the water's own index gets no step, and one 2e-6 lower does" with scenarios {
-  (index, report) = each(
+  (target_index, report) = each(
     (`{"max": -1.147024}`, short_report("0.000", "0.000", 7.2, -1.147024)),
     (`{"max": -1.147026}`, short_report("0.000", "5.000", 6.845823, -1.560834)),
   )
 
   with_tool(() => {
-    expect run_command("--step 5 -", with_targets(example(), `{}`, index))
+    expect run_in_steps("5", Input { target_ph: `{}`, target_index })
       == CommandResult { stdout: analysis_section + report }
   })
 }
 
 // Rounding up misses in each case. In the last, the least lime is too little to get a warning.
 test "when it takes both chemicals, other multiples of the step count too" with scenarios {
-  up_to_8 = (`{"min": 7.5, "max": 8}`, band.1)
-  (step, (ph, index), report, stderr) = each(
+  up_to_8 = Input { ..band, target_ph: `{"min": 7.5, "max": 8}` }
+  (step, input, report, stderr) = each(
     ("1", up_to_8, short_report("34.000", "29.000", 7.998939, 0.026851), ""),
     ("0.001", up_to_8, short_report("30.087", "25.146", 8.0, 0.000367), ""),
     (
       "0.5",
-      (`{"min": 7.5, "max": 8.3}`, `{"min": 0.2}`),
+      Input { target_ph: `{"min": 7.5, "max": 8.3}`, target_index: `{"min": 0.2}` },
       short_report("20.000", "14.500", 8.298298, 0.220426),
       "",
     ),
     (
       "0.1",
-      (`{"min": 7, "max": 7.55}`, band.1),
+      Input { ..band, target_ph: `{"min": 7, "max": 7.55}` },
       short_report("149.600", "144.500", 7.54999, 0.013208),
       lime_warning,
     ),
   )
 
   with_tool(() => {
-    expect run_command("--step {step} -", with_targets(example(), ph, index))
-      == CommandResult { stdout: analysis_section + report, stderr }
+    expect run_in_steps(step, input) == CommandResult { stdout: analysis_section + report, stderr }
   })
 }
 
 test "a step is the same however it's spelled" with scenarios {
   option = each("--step .5", "--step 0.50000", "--step 5e-1", "--step=0.5")
   with_tool(() => {
-    input = with_targets(example(), band.0, band.1)
-    expect run_command("- {option}", input) == run_command("--step 0.5 -", input)
+    expect run_command("- {option}", band.json()) == run_in_steps("0.5", band)
   })
 }
 
@@ -527,9 +536,7 @@ test "a bad step exits with 2, prints no report and names the option" with scena
   })
 }
 
-fn sour_water() -> Text {
-  example().replace("7.2", "5.8").replace("0.0004", "0.0006").replace("0.0012", "0.0064")
-}
+const sour_water = Input { ph: "5.8", calcium: "0.0006", carbonate: "0.0064", target_index: `{}` }
 
 // The least lime here is just under 148.186 mg/L, which is 0.002 mol/L.
 test "the lime's warning goes by the dose in steps" with scenarios {
@@ -540,9 +547,9 @@ test "the lime's warning goes by the dose in steps" with scenarios {
   )
 
   with_tool(() => {
-    input = with_targets(sour_water(), `{"min": 7.05, "max": 8}`, `{}`)
-    expect run_command("-", input).stderr == ""
-    run = run_command("--step {step} -", input)
+    input = Input { ..sour_water, target_ph: `{"min": 7.05, "max": 8}` }
+    expect run_with(input).stderr == ""
+    run = run_in_steps(step, input)
     expect run.exit_code == 0 and run.stderr == stderr and run.stdout.contains("Lime  {lime} mg/L")
     if step == "5" {
       expect run.stdout.ends_with(short_report(lime, "0.000", 7.120014, 0.306862))
@@ -551,22 +558,21 @@ test "the lime's warning goes by the dose in steps" with scenarios {
 }
 
 // Checks that the step changes nothing, but for one more warning at the end.
-fn expect_unstepped(input: Str, step: Str, warning: Str) {
-  usual = run_command("-", input)
+fn expect_unstepped(input: Input, step: Str, warning: Str) {
+  usual = run_with(input)
   expect usual.exit_code == 0
-  expect run_command("--step {step} -", input)
-    == CommandResult { ..usual, stderr: usual.stderr + warning }
+  expect run_in_steps(step, input) == CommandResult { ..usual, stderr: usual.stderr + warning }
 }
 
 const off_target_warning = "limedose: warning: --step wasn't used, since the rounded doses would miss the targets. Try a smaller step, or wider ranges\n"
 
 test "steps that would miss the targets get the long report, and a last warning" with scenarios {
   (input, step) = each(
-    (with_targets(example(), band.0, band.1), "1"),
-    (with_targets(example(), `{"min": 7.5, "max": 8.2}`, band.1), "1"),
-    (example(), "0.002"),
-    (with_targets(example(), "7.5", "0.2"), "0.5"),  // The least lime gets its warning.
-    (with_targets(sour_water(), `{"min": 7.05, "max": 7.1}`, `{}`), "5"),  // Here it gets none.
+    (band, "1"),
+    (Input { ..band, target_ph: `{"min": 7.5, "max": 8.2}` }, "1"),
+    (Input {}, "0.002"),
+    (Input { target_ph: "7.5", target_index: "0.2" }, "0.5"),  // The least lime gets its warning.
+    (Input { ..sour_water, target_ph: `{"min": 7.05, "max": 7.1}` }, "5"),  // Here it gets none.
   )
 
   with_tool(() => expect_unstepped(input, step, off_target_warning))
@@ -574,7 +580,7 @@ test "steps that would miss the targets get the long report, and a last warning"
 
 test "a miss at the smallest step advises only wider ranges" with scenarios {
   warning = "limedose: warning: --step wasn't used, since the rounded doses would miss the targets. Try wider ranges\n"
-  with_tool(() => expect_unstepped(example(), "0.001", warning))
+  with_tool(() => expect_unstepped(Input {}, "0.001", warning))
 }
 
 test "a smaller step is advised just when the command accepts one" (step: feeder.Step)
@@ -586,10 +592,10 @@ test "a smaller step is advised just when the command accepts one" (step: feeder
 }
 
 test "steps that are too extreme get the long report, and a last warning" with scenarios {
-  brine = example().replace("7.2", "10").replace("0.0004", "20").replace("0.0012", "0")
+  brine = Input { ph: "10", calcium: "20", carbonate: "0" }
   with_tool(
     () => expect_unstepped(
-      with_targets(brine, `{"max": 9.5}`, `{}`),
+      Input { ..brine, target_ph: `{"max": 9.5}`, target_index: `{}` },
       "3.879",
       "limedose: warning: --step wasn't used, since the numbers are too extreme to confirm the rounded doses\n",
     )
@@ -598,22 +604,21 @@ test "steps that are too extreme get the long report, and a last warning" with s
 
 test "an answer with no doses is the same with a step" with scenarios {
   (input, exit_code) = each(
-    (with_targets(example(), "8.3", "0"), 1),
-    (example().replace("0.0012", "0"), 1),
-    (example().replace("0.0004", "0.4"), 1),
-    (with_targets(example(), "8", "30"), 3),
+    (Input { target_ph: "8.3", target_index: "0" }, 1),
+    (Input { carbonate: "0" }, 1),
+    (Input { calcium: "0.4" }, 1),
+    (Input { target_ph: "8", target_index: "30" }, 3),
   )
 
   with_tool(() => {
-    run = run_command("--step 0.5 -", input)
-    expect run.exit_code == exit_code and run == run_command("-", input)
+    run = run_in_steps("0.5", input)
+    expect run.exit_code == exit_code and run == run_with(input)
   })
 }
 
 test "doses in steps keep the input's warnings" with scenarios {
   with_tool(() => {
-    input = with_targets(example().replace("0.0003", "0.003"), band.0, band.1)
-    run = run_command("--step 0.5 -", input)
+    run = run_in_steps("0.5", Input { ..band, chloride: "0.003" })
     expect run.stderr == imbalance_warning
     expect run.stdout.ends_with(short_report("5.500", "0.000", 8.395573, 0.167383))
   })

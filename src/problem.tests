@@ -1,4 +1,4 @@
-const example: [u8] = embed "../examples/soft-water.json"
+import ./inputs { Input, example }
 
 test "the example is read" {
   problem = parse(example)
@@ -16,9 +16,9 @@ test "a target is a number, or a range with either end left out" {
     (`{}`, Range {}),
   )
 
-  expect parse(example.replace("8.3", text)).target.ranges()
+  expect parse(Input { target_ph: text }.json()).target.ranges()
     == Ranges { ph: range, saturation_index: Range.exactly(0.2) }
-  expect parse(example.replace("0.2}", "{text}}")).target.ranges()
+  expect parse(Input { target_index: text }.json()).target.ranges()
     == Ranges { ph: Range.exactly(8.3), saturation_index: range }
 }
 
@@ -28,17 +28,17 @@ test "both targets are required" {
 }
 
 test "a value outside its range is rejected by name" {
-  (good, bad, path) = each(
-    ("0.0004", "-0.0004", "analysis.calcium_mol_per_l"),
-    ("0.0012", "1e999", "analysis.total_carbonate_mol_per_l"),
-    ("0.0005", "-1", "analysis.other_ions[0].mol_per_l"),
-    (`"charge": 2`, `"charge": 2.5`, "analysis.other_ions[1].charge"),
-    ("8.3", `"NaN"`, "target.ph"),
-    ("8.48", `"Infinity"`, "constants.pksp"),
-    ("0.79", "0", "activity_coefficients.carbonate"),
+  (input, path) = each(
+    (Input { calcium: "-0.0004" }.json(), "analysis.calcium_mol_per_l"),
+    (Input { carbonate: "1e999" }.json(), "analysis.total_carbonate_mol_per_l"),
+    (Input { sodium: "-1" }.json(), "analysis.other_ions[0].mol_per_l"),
+    (Input {}.json().replace(`"charge": 2`, `"charge": 2.5`), "analysis.other_ions[1].charge"),
+    (Input { target_ph: `"NaN"` }.json(), "target.ph"),
+    (Input { pksp: `"Infinity"` }.json(), "constants.pksp"),
+    (Input { carbonate_coefficient: "0" }.json(), "activity_coefficients.carbonate"),
   )
 
-  _ = parse(example.replace(good, bad)) catch json.Error(e) {
+  _ = parse(input) catch json.Error(e) {
     expect e.path == path
     return
   }
@@ -62,8 +62,12 @@ test "an other ion that has its own field is rejected, in any letter case and am
   )
 
   name = each(listed.lower_ascii(), listed.upper_ascii(), "{listed}")
-  (replaced, amount) = each(("sodium", "0.0005"), ("sulfate", "0.00015"))
-  input = example.replace(replaced, name).replace(amount, each("0", "0.001"))
+  amount = each("0", "0.001")
+  input = each(
+    Input { sodium: amount }.json().replace("sodium", name),
+    Input { sulfate: amount }.json().replace("sulfate", name),
+  )
+
   _ = parse(input) catch MisplacedIon(ion) {
     expect ion == MisplacedIon { name, field }
     return
