@@ -1,8 +1,13 @@
 // These tests run the real main on a simulated machine.
 import server/scenarios { CommandResult, run_command, start_command }
 import ./inputs { Input, band }
+import ./outputs {
+  analysis_section, beyond_precision, calcium_warning, example_report, imbalance_warning,
+  lime_warning, no_acid, no_lime, off_target_warning, pk1_warning, refused_with, short_report,
+  treated_section, way_out_section,
+}
 
-const example_report: [u8] = embed "../examples/soft-water.txt"
+const sour_water = Input { ph: "5.8", calcium: "0.0006", carbonate: "0.0064", target_index: `{}` }
 
 fn with_tool(scene: fn()) {
   scenarios.run(main, autostart: false, files: [("water.json", Input {}.json())], scene)
@@ -14,32 +19,35 @@ fn run_in_steps(step: Str, input: Input) -> CommandResult {
   run_command("--step {step} -", input.json())
 }
 
-const analysis_section = """
-  Water as analyzed
-    pH                7.200000
-    Saturation index  -1.147024
-    Charge imbalance  3.951258e-05 eq/L (1.18%), carried as an inert anion
+// Checks that the step changes nothing, but for one more warning at the end.
+fn expect_unstepped(input: Input, step: Str, warning: Str) {
+  usual = run_with(input)
+  expect usual.exit_code == 0
+  expect run_in_steps(step, input) == CommandResult { ..usual, stderr: usual.stderr + warning }
+}
 
-  """
+// ---- The analysis ----
+
+test "a shortage of positive charge is carried as a cation" with scenarios {
+  with_tool(() => {
+    stdout = run_with(Input { sodium: "0" }).stdout
+    expect stdout.contains("imbalance  -4.604874e-04 eq/L (-16.10%), carried as an inert cation\n")
+  })
+}
+
+test "water with no calcium has no finite saturation index" with scenarios {
+  with_tool(() => {
+    expect run_with(Input { calcium: "0" }).stdout.contains("Saturation index  minus infinity\n")
+  })
+}
+
+// ---- Doses for numbers ----
 
 test "the example is reported, from a file or from standard input" with scenarios {
   with_tool(() => {
     expect run_command("water.json") == CommandResult { stdout: example_report.utf8_lossy() }
     expect run_with(Input {}) == run_command("water.json")
   })
-}
-
-const no_lime = "  Lime  0.0000000000000000e+00 mol/L (0.000 mg/L as Ca(OH)2)\n"
-const no_acid = "  Acid  0.0000000000000000e+00 eq/L (0.000 mg/L as HCl)\n"
-
-fn treated_section(ph: F64, index: F64) -> Text {
-  """
-
-    Treated water, solved forward from the doses
-      pH                {ph.to_fixed(6)}
-      Saturation index  {index.to_fixed(6)}
-
-    """
 }
 
 test "a water's own pH and index, copied from its report, take no doses" with scenarios {
@@ -66,6 +74,8 @@ test "what one chemical reaches, to six decimals, takes that chemical alone" wit
     expect run.stdout.contains(no_lime) == (ph < 7.2)
   })
 }
+
+// ---- Doses for ranges ----
 
 test "ranges that one chemical reaches get the least of it, and none of the other" with scenarios {
   (target_ph, target_index, doses, treated_ph, treated_index) = each(
@@ -132,42 +142,7 @@ test "water with no carbonate is only refused if the index has a min" with scena
   })
 }
 
-test "a bad range exits with 2, prints no report and names its target" with scenarios {
-  range = each(
-    `{"min": 0.3, "max": 0}`,
-    `{"low": 7.5, "max": 8.5}`,
-    `{"min": 1, "min": 2}`,
-    `{"min": null}`,
-    `{"min": "7"}`,
-    `{"min": "-Infinity"}`,
-    `{"max": "NaN"}`,
-    `{"max": 1e999}`,
-    "[7, 9]",
-  )
-
-  (target_ph, target_index, name) = each((range, `{}`, "ph"), (`{}`, range, "saturation_index"))
-  with_tool(() => {
-    run = run_with(Input { target_ph, target_index })
-    expect run.exit_code == 2 and run.stdout == ""
-    expect run.stderr.starts_with("limedose: invalid input: \"target.{name}")
-  })
-}
-
-// Each pair is a pH and an index.
-fn way_out_section(lowest: (F64, F64), highest: (F64, F64)) -> Text {
-  """
-
-    What can be reached
-      At pH {lowest.0.to_fixed(6)}, the lowest index is {lowest.1.to_fixed(6)}
-      At index {highest.1.to_fixed(6)}, the highest pH is {highest.0.to_fixed(6)}
-
-    """
-}
-
-fn refused_with(reasons: Str, way_out: Str) -> CommandResult {
-  stdout = "{analysis_section}\nNo doses can reach these targets.\n{reasons}\n{way_out}"
-  CommandResult { exit_code: 1, stdout }
-}
+// ---- Refusals ----
 
 test "a refusal names lime alone" with scenarios {
   with_tool(() => {
@@ -268,18 +243,7 @@ test "a refusal names missing carbonate" with scenarios {
   })
 }
 
-test "a shortage of positive charge is carried as a cation" with scenarios {
-  with_tool(() => {
-    stdout = run_with(Input { sodium: "0" }).stdout
-    expect stdout.contains("imbalance  -4.604874e-04 eq/L (-16.10%), carried as an inert cation\n")
-  })
-}
-
-test "water with no calcium has no finite saturation index" with scenarios {
-  with_tool(() => {
-    expect run_with(Input { calcium: "0" }).stdout.contains("Saturation index  minus infinity\n")
-  })
-}
+// ---- Errors, which exit with 2 to 4 ----
 
 test "bad input exits with 2, and says what's wrong" with scenarios {
   with_tool(() => {
@@ -294,6 +258,27 @@ test "bad input exits with 2, and says what's wrong" with scenarios {
   })
 }
 
+test "a bad range exits with 2, prints no report and names its target" with scenarios {
+  range = each(
+    `{"min": 0.3, "max": 0}`,
+    `{"low": 7.5, "max": 8.5}`,
+    `{"min": 1, "min": 2}`,
+    `{"min": null}`,
+    `{"min": "7"}`,
+    `{"min": "-Infinity"}`,
+    `{"max": "NaN"}`,
+    `{"max": 1e999}`,
+    "[7, 9]",
+  )
+
+  (target_ph, target_index, name) = each((range, `{}`, "ph"), (`{}`, range, "saturation_index"))
+  with_tool(() => {
+    run = run_with(Input { target_ph, target_index })
+    expect run.exit_code == 2 and run.stdout == ""
+    expect run.stderr.starts_with("limedose: invalid input: \"target.{name}")
+  })
+}
+
 test "calcium among the other ions exits with 2, and says where it goes" with scenarios {
   with_tool(() => {
     extra_ion = `{"name": "Calcium", "charge": 2, "mol_per_l": 0.0004}`
@@ -303,9 +288,6 @@ test "calcium among the other ions exits with 2, and says where it goes" with sc
     }
   })
 }
-
-const beyond_precision =
-  "limedose: the numbers are too extreme to solve accurately. Check the targets and units\n"
 
 test "a constant that's too extreme exits with 3" with scenarios {
   with_tool(() => {
@@ -340,11 +322,15 @@ test "calcium that a float holds too coarsely gives no index" with scenarios {
   })
 }
 
-const calcium_warning =
-  "limedose: warning: calcium_mol_per_l is above 0.05. Check that it's in mol/L, and not mmol/L\n"
+test "lost output exits with 4" with scenarios {
+  with_tool(() => {
+    process = start_command("water.json")
+    process.close_output()
+    expect process.wait_for_exit(1m) == 4
+  })
+}
 
-const pk1_warning =
-  "limedose: warning: pk1 is below 1. Check that it's a pK, and not the K itself\n"
+// ---- Warnings ----
 
 test "a K that's typed for a pK is solved as written, with a warning" with scenarios {
   with_tool(() => {
@@ -381,11 +367,6 @@ test "a coefficient that's a percentage is refused as written, with a warning" w
       == "limedose: warning: activity_coefficients.calcium is above 2. Check that it isn't a percentage\n"
   })
 }
-
-const imbalance_warning =
-  "limedose: warning: the charge imbalance is beyond 10%. Check for a missing ion or wrong units\n"
-
-const lime_warning = "limedose: warning: the lime dose is above 0.002 mol/L, so the activity coefficients may no longer hold. Check them for the treated water\n"
 
 test "a large imbalance gets a warning, and the same doses" with scenarios {
   with_tool(() => {
@@ -441,9 +422,7 @@ test "bad input gets no warnings" with scenarios {
   })
 }
 
-fn short_report(lime: Str, acid: Str, ph: F64, index: F64) -> Text {
-  "\nDoses\n  Lime  {lime} mg/L as Ca(OH)2\n  Acid  {acid} mg/L as HCl\n{treated_section(ph, index)}"
-}
+// ---- Doses in steps ----
 
 test "with a step, each dose is rounded up, in a short report" with scenarios {
   (step, input, report) = each(
@@ -536,8 +515,6 @@ test "a bad step exits with 2, prints no report and names the option" with scena
   })
 }
 
-const sour_water = Input { ph: "5.8", calcium: "0.0006", carbonate: "0.0064", target_index: `{}` }
-
 // The least lime here is just under 148.186 mg/L, which is 0.002 mol/L.
 test "the lime's warning goes by the dose in steps" with scenarios {
   (step, lime, stderr) = each(
@@ -556,15 +533,6 @@ test "the lime's warning goes by the dose in steps" with scenarios {
     }
   })
 }
-
-// Checks that the step changes nothing, but for one more warning at the end.
-fn expect_unstepped(input: Input, step: Str, warning: Str) {
-  usual = run_with(input)
-  expect usual.exit_code == 0
-  expect run_in_steps(step, input) == CommandResult { ..usual, stderr: usual.stderr + warning }
-}
-
-const off_target_warning = "limedose: warning: --step wasn't used, since the rounded doses would miss the targets. Try a smaller step, or wider ranges\n"
 
 test "steps that would miss the targets get the long report, and a last warning" with scenarios {
   (input, step) = each(
@@ -621,13 +589,5 @@ test "doses in steps keep the input's warnings" with scenarios {
     run = run_in_steps("0.5", Input { ..band, chloride: "0.003" })
     expect run.stderr == imbalance_warning
     expect run.stdout.ends_with(short_report("5.500", "0.000", 8.395573, 0.167383))
-  })
-}
-
-test "lost output exits with 4" with scenarios {
-  with_tool(() => {
-    process = start_command("water.json")
-    process.close_output()
-    expect process.wait_for_exit(1m) == 4
   })
 }
