@@ -7,6 +7,7 @@ import ./outputs {
   treated_section, way_out_section,
 }
 
+const no_other_ions = Input { sodium: "0", magnesium: "0", chloride: "0", sulfate: "0" }
 const sour_water = Input { ph: "5.8", calcium: "0.0006", carbonate: "0.0064", target_index: `{}` }
 
 fn with_tool(scene: fn()) {
@@ -89,6 +90,38 @@ test "ranges that one chemical reaches get the least of it, and none of the othe
     expect run.exit_code == 0 and run.stderr == "" and run.stdout.contains("({doses})\n")
     expect run.stdout.contains(if treated_ph > 7.2 { no_acid } else { no_lime })
     expect run.stdout.contains(treated_section(treated_ph, treated_index))
+  })
+}
+
+test "acid alone gets the whole long report" with scenarios {
+  report = """
+    Doses
+      Lime  0.0000000000000000e+00 mol/L (0.000 mg/L as Ca(OH)2)
+      Acid  6.8463722417743192e-05 eq/L (2.496 mg/L as HCl)
+
+    Treated water, solved forward from the doses
+      pH                7.000000
+      Saturation index  -1.375684
+
+      Ca++                 4.000000000000e-04  mol/L
+      H2CO3 and CO2        2.085289093161e-04  mol/L
+      HCO3-                9.909195987302e-04  mol/L
+      CO3--                5.514919536777e-07  mol/L
+      H+                   1.052631578947e-07  mol/L
+      OH-                  1.063829787234e-07  mol/L
+      Other cations        9.000000000000e-04  eq/L
+      Other anions         6.000000000000e-04  eq/L
+      Acid's anion         6.846372241774e-05  eq/L
+      Inert ion's charge  -3.951257512386e-05  eq/L
+      Positive charge      1.700105263158e-03  eq/L
+      Negative charge      1.700105263158e-03  eq/L
+      Net charge           2.168404344971e-19  eq/L
+
+    """
+
+  with_tool(() => {
+    expect run_with(Input { target_ph: `{"min": 6.5, "max": 7}`, target_index: `{"max": 0}` })
+      == CommandResult { stdout: "{analysis_section}\n{report}" }
   })
 }
 
@@ -454,6 +487,67 @@ test "with a step, each dose is rounded up, in a short report" with scenarios {
   })
 }
 
+test "the largest step is given, however far it goes into an open range" with scenarios {
+  report = short_report("100.000", "0.000", 11.147994, 2.550621)
+  with_tool(() => {
+    expect run_in_steps("100", Input { target_ph: `{"min": 7.5}`, target_index: `{"min": 0}` })
+      == CommandResult { stdout: analysis_section + report }
+  })
+}
+
+test "water with no calcium gets a short report" with scenarios {
+  input = Input {
+    ..no_other_ions,
+    calcium: "0",
+    sodium: "0.0011",
+    target_ph: `{"min": 7.5, "max": 9}`,
+    target_index: `{"min": -0.5, "max": 0.3}`,
+  }
+
+  analysis = """
+    Water as analyzed
+      pH                7.200000
+      Saturation index  minus infinity
+      Charge imbalance  3.951258e-05 eq/L (1.83%), carried as an inert anion
+
+    """
+
+  with_tool(() => {
+    expect run_in_steps("0.5", input)
+      == CommandResult { stdout: analysis + short_report("6.000", "0.000", 8.581771, -0.415924) }
+  })
+}
+
+test "water with no carbonate gets a short report" with scenarios {
+  input = Input {
+    ..no_other_ions,
+    carbonate: "0",
+    chloride: "0.00082",
+    target_ph: `{"min": 7.5, "max": 8.5}`,
+    target_index: `{"max": 0}`,
+  }
+
+  stdout = """
+    Water as analyzed
+      pH                7.200000
+      Saturation index  minus infinity
+      Charge imbalance  -2.010219e-05 eq/L (-1.24%), carried as an inert cation
+
+    Doses
+      Lime  0.010 mg/L as Ca(OH)2
+      Acid  0.000 mg/L as HCl
+
+    Treated water, solved forward from the doses
+      pH                7.575305
+      Saturation index  minus infinity
+
+    """
+
+  with_tool(() => {
+    expect run_in_steps("0.01", input) == CommandResult { stdout }
+  })
+}
+
 test "treated water that's given back, as it was printed, gets no step" with scenarios {
   with_tool(() => {
     treated = Input { ..band, ph: "8.281296", calcium: "0.0004705500682921" }
@@ -546,6 +640,38 @@ test "steps that would miss the targets get the long report, and a last warning"
   with_tool(() => expect_unstepped(input, step, off_target_warning))
 }
 
+test "a step of one chemical that misses leaves its dose unrounded" with scenarios {
+  report = """
+    Doses
+      Lime  6.9018246037996328e-05 mol/L (5.114 mg/L as Ca(OH)2)
+      Acid  0.0000000000000000e+00 eq/L (0.000 mg/L as HCl)
+
+    Treated water, solved forward from the doses
+      pH                8.232788
+      Saturation index  0.000000
+
+      Ca++                 4.690182460380e-04  mol/L
+      H2CO3 and CO2        1.445922907604e-05  mol/L
+      HCO3-                1.174369741815e-03  mol/L
+      CO3--                1.117102910903e-05  mol/L
+      H+                   6.158696837929e-09  mol/L
+      OH-                  1.818275615989e-06  mol/L
+      Other cations        9.000000000000e-04  eq/L
+      Other anions         6.000000000000e-04  eq/L
+      Acid's anion         0.000000000000e+00  eq/L
+      Inert ion's charge  -3.951257512386e-05  eq/L
+      Positive charge      1.838042650773e-03  eq/L
+      Negative charge      1.838042650773e-03  eq/L
+      Net charge           4.336808689942e-19  eq/L
+
+    """
+
+  with_tool(() => {
+    expect run_in_steps("1", band)
+      == CommandResult { stdout: "{analysis_section}\n{report}", stderr: off_target_warning }
+  })
+}
+
 test "a miss at the smallest step advises only wider ranges" with scenarios {
   warning = "limedose: warning: --step wasn't used, since the rounded doses would miss the targets. Try wider ranges\n"
   with_tool(() => expect_unstepped(Input {}, "0.001", warning))
@@ -581,6 +707,21 @@ test "an answer with no doses is the same with a step" with scenarios {
   with_tool(() => {
     run = run_in_steps("0.5", input)
     expect run.exit_code == exit_code and run == run_with(input)
+  })
+}
+
+test "water that's between 6e-7 and 1e-6 off can be refused, even with a step" with scenarios {
+  input = Input { target_ph: `{"min": 7.2000008}`, target_index: `{"max": -1.1470248}` }
+  with_tool(() => {
+    expect run_in_steps("0.5", input) == refused_with(
+      [
+        "  Lime is an obstacle: it would take -1.5841715990763151e-09 mol/L (-0.000 mg/L as Ca(OH)2).",
+        "    The water already has more calcium than the targets allow.",
+        "  Acid is an obstacle: it would take -3.3994739179676534e-09 eq/L (-0.000 mg/L as HCl).",
+        "    Taking that lime out would leave the pH too low, and acid only lowers it.",
+      ].join("\n"),
+      way_out_section((7.200001, -1.147023), (7.199999, -1.147025)),
+    )
   })
 }
 
