@@ -5,8 +5,10 @@
 // That's the only exact solution. If it has a negative dose, other doses may still come close
 // enough, as they do for targets that were rounded to six decimals.
 import ./analysis { Analysis }
+import ./bisection { bisect }
 import ./equilibrium { BeyondPrecision, Equilibria, Finite, antilog }
-import ./water { Doses, RawWater, Water, bisect }
+import ./trial { Trial }
+import ./water { Doses, RawWater, Water }
 
 pub const charge_tolerance = 1e-10  // This is in eq/L, and comes from the spec.
 pub const target_tolerance = 1e-6   // This is for both pH and the saturation index.
@@ -105,13 +107,13 @@ fn checked_plan(
 
 // At the target pH, the water's own calcium already overshoots the index, and lime only adds more.
 fn is_lime_an_obstacle(equilibria: Equilibria, raw: Water, target: Target) -> Bool {
-  raw.trial(equilibria, target.ph, raw.totals.calcium).surely_overshoots(target.saturation_index)
+  Trial(equilibria, raw, target.ph, raw.totals.calcium).surely_overshoots(target.saturation_index)
 }
 
 // At the target pH, this calcium overshoots the index, and still leaves too little positive charge.
 // The index calls for less calcium and acid adds anions, and each of those leaves less still.
 fn is_acid_an_obstacle(equilibria: Equilibria, raw: Water, target: Target, calcium: F64) -> Bool {
-  trial = raw.trial(equilibria, target.ph, calcium)
+  trial = Trial(equilibria, raw, target.ph, calcium)
   trial.surely_overshoots(target.saturation_index) and trial.is_surely_negative()
 }
 
@@ -175,14 +177,14 @@ pub fn solve(equilibria: Equilibria, raw: Water, target: Target) -> Outcome {
 
   // Lime is only blamed if the index at the target pH is too high without any.
   claim if succeeds and result is :negative_dose(needed) and needed.lime < 0.0 {
-    raw.trial(equilibria, target.ph, raw.totals.calcium).saturation_index > target.saturation_index
+    Trial(equilibria, raw, target.ph, raw.totals.calcium).saturation_index > target.saturation_index
   }
 
   // Acid is only blamed if, without any, even too much calcium can't hold the pH up to the target.
   claim if succeeds and result is :negative_dose(needed) and needed.acid < 0.0 {
     any calcium: F64 {
-      raw.trial(equilibria, target.ph, calcium).saturation_index > target.saturation_index
-        and raw.trial(equilibria, target.ph, calcium).net_charge < 0.0
+      Trial(equilibria, raw, target.ph, calcium).saturation_index > target.saturation_index
+        and Trial(equilibria, raw, target.ph, calcium).net_charge < 0.0
     }
   }
 
@@ -200,7 +202,7 @@ pub fn solve(equilibria: Equilibria, raw: Water, target: Target) -> Outcome {
   claim if succeeds and result is :negative_dose(_) {
     any ease: F64 {
       ease >= 5e-7 and any calcium: F64 {
-        raw.trial(equilibria, target.ph - ease, calcium) returns trial
+        Trial(equilibria, raw, target.ph - ease, calcium) returns trial
           and trial.saturation_index > target.saturation_index + ease
           and (identical(calcium, raw.totals.calcium) or trial.net_charge < 0.0)
       }

@@ -2,7 +2,6 @@ import ./equilibrium { Coefficients, Constants }
 import ./samples {
   Position, Sample, between, coefficients, constants, equilibria, magnitude, soft_water, water_of,
 }
-import ./water { Trial }
 
 fn outcome_for(analysis: Analysis, ph: F64, saturation_index: F64) -> Outcome {
   solve(equilibria(), water_of(analysis), Target { ph, saturation_index })
@@ -266,12 +265,6 @@ test "a dose that's only negative by rounding blames no chemical" {
   needed = needed_doses(blurred, raw, target)
   expect needed.lime < 0.0 and not is_fair_refusal(blurred, raw, target, needed)
   expect solve(blurred, raw, target) is :reached(plan) and plan.doses == no_doses
-}
-
-test "the check doesn't trust an index or a charge that's within its doubt" {
-  trial = Trial { saturation_index: 1.0, net_charge: -1.0, index_doubt: 0.25, charge_doubt: 0.5 }
-  expect trial.surely_overshoots(0.5) and not trial.surely_overshoots(0.75)
-  expect trial.is_surely_negative() and not Trial { ..trial, net_charge: -0.5 }.is_surely_negative()
 }
 
 test "targets that floats can't solve for aren't blamed on a chemical" {

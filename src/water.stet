@@ -1,6 +1,7 @@
 // Water at equilibrium, and its balance of charge. Concentrations are in mol/L and charges in eq/L.
 import math
 import ./analysis { Analysis, Ion }
+import ./bisection { bisect }
 import ./equilibrium { BeyondPrecision, Equilibria, Species, antilog, full_precision }
 
 // How far rounding may have moved a net charge, as a fraction of the charges that were summed.
@@ -49,7 +50,7 @@ pub data Totals {
 }
 
 // The net charge that doesn't depend on pH. In balanced water, it equals the alkalinity.
-fn Totals.fixed_charge(self) -> F64 { 2.0 * @calcium + @background_charge - @acid_anion }
+pub fn Totals.fixed_charge(self) -> F64 { 2.0 * @calcium + @background_charge - @acid_anion }
 
 pub data Water { totals: Totals, ph: F64, saturation_index: F64, species: Species }
 
@@ -271,47 +272,6 @@ fn net_charge_at(
   hydrogen_activity: F64,
 ) -> F64 {
   fixed_charge - equilibria.species(carbonate, hydrogen_activity).alkalinity()
-}
-
-// What a water would be like if it could be held at some pH, with some amount of calcium.
-pub data Trial { saturation_index: F64, net_charge: F64, index_doubt: F64, charge_doubt: F64 }
-
-pub fn Water.trial(self, equilibria: Equilibria, ph: F64, calcium: F64) -> Trial {
-  species = equilibria.species(@totals.carbonate, antilog(-ph))
-
-  // Each logarithm may be off in its last bit, and each species by that power of ten.
-  logs =
-    equilibria.log_scale + 2.0 * ph.abs() + calcium.log10().abs() + species.carbonate.log10().abs()
-  index_doubt = logs * F64.epsilon() / 2.0
-  Trial {
-    saturation_index: equilibria.saturation_index(calcium, species.carbonate),
-    net_charge: Totals { ..@totals, calcium }.fixed_charge() - species.alkalinity(),
-    index_doubt,
-    charge_doubt: index_doubt * F64(10).ln() * (species.gross_charge() + @species.gross_charge()),
-  }
-}
-
-pub fn Trial.surely_overshoots(self, saturation_index: F64) -> Bool {
-  @saturation_index > saturation_index and @saturation_index - saturation_index > @index_doubt
-}
-
-pub fn Trial.is_surely_negative(self) -> Bool { @net_charge < 0.0 and -@net_charge > @charge_doubt }
-
-// Returns the least positive float that isn't too small. Positive floats are in the same order as
-// their bits, so bisecting the bits needs no guess or tolerance, and ends on neighboring floats
-// within 63 steps.
-pub fn bisect(is_too_small: fn(F64) -> Bool) -> F64 {
-  claim result > 0.0
-
-  var low = F64.smallest_normal().bits(), high = F64.max_value().bits()
-  while high - low > 1 {
-    decreases high - low
-
-    middle = low + (high - low) / 2
-    if is_too_small(F64.from_bits(middle)) { low = middle } else { high = middle }
-  }
-
-  F64.from_bits(high)
 }
 
 // Net charge rises with the activity of hydrogen ions, so it crosses zero once.

@@ -2,6 +2,7 @@ import ./samples {
   Position, Sample, constants, equilibria, ideal_coefficients, is_close, magnitude, soft_water,
   water_of,
 }
+import ./trial { Trial }
 
 test "an analysis with too much positive charge gets an inert anion" {
   raw = RawWater(equilibria(), soft_water)
@@ -70,21 +71,10 @@ test "a pH isn't sure if rounding could hide the change of sign on either side" 
 
   // This leaves 1e-17 eq/L at one end of the margin, where rounding may be 2e-17.
   side = each(-1.0, 1.0)
-  edge = water.trial(equilibria(), water.ph - side * 1e-7, water.totals.calcium).net_charge
+  edge = Trial(equilibria(), water, water.ph - side * 1e-7, water.totals.calcium).net_charge
   var shifted = copy water
   shifted.totals.background_charge -= edge - side * 1e-17
   expect not shifted.has_sure_ph(equilibria(), 1e-7)
-}
-
-test "a trial at a water's own pH and calcium finds it as it is" (sample: Sample) {
-  analysis = sample.analysis()
-  water = water_of(analysis)
-  trial = water.trial(equilibria(), analysis.ph, analysis.calcium_mol_per_l)
-  expect trial.saturation_index == water.saturation_index and trial.net_charge.abs() <= 1e-16
-
-  // Its doubt is more than one rounding, and less than the 1e-13 that a dose is allowed.
-  expect 1e-15 < trial.index_doubt < 2e-14
-  expect 1e-15 < trial.charge_doubt / (2.0 * water.species.gross_charge()) < 5e-14
 }
 
 test "a negative amount can't make up a balance" {
