@@ -43,8 +43,9 @@ pub data Totals {
   carbonate: F64,
   other_ions: Charges,
   inert_ion: F64,  // The signed charge that makes up for the analysis's imbalance.
-  // The net charge of the other ions and the inert ion together. It isn't worked out from those,
-  // so that the rounding of a brine's large amounts can't move the pH.
+  // The net charge of the other ions and the inert ion together. It's whatever balances the rest at
+  // the measured pH, and isn't worked out from those ions, so that the rounding of a brine's large
+  // amounts can't move the pH.
   background_charge: F64,
   acid_anion: F64,
 }
@@ -189,23 +190,24 @@ pub fn RawWater.new(equilibria: Equilibria, analysis: Analysis) -> RawWater {
     )
   }
 
-  other_ions = charges_of(analysis.other_ions)
+  (calcium, carbonate) = (analysis.calcium_mol_per_l, analysis.total_carbonate_mol_per_l)
+  hydrogen_activity = antilog(-analysis.ph)
+  alkalinity = equilibria.species(carbonate, hydrogen_activity).alkalinity()
   totals = Totals {
-    calcium: analysis.calcium_mol_per_l,
-    carbonate: analysis.total_carbonate_mol_per_l,
-    other_ions,
-    inert_ion: 0.0,
-    background_charge: other_ions.net(),
+    calcium,
+    carbonate,
+    other_ions: charges_of(analysis.other_ions),
+    inert_ion: 0.0,  // The analysis's own charges are added up without it.
+    background_charge: alkalinity - 2.0 * calcium,
     acid_anion: 0.0,
   }
 
-  var water = Water(equilibria, totals, antilog(-analysis.ph))
+  var water = Water(equilibria, totals, hydrogen_activity)
   water.check_index()
 
   analyzed = water.charges()
   if not analyzed.gross().is_finite() { fail BeyondPrecision {} }
   water.totals.inert_ion = 0.0 - analyzed.imbalance()  // A minus sign alone would make 0 into -0.
-  water.totals.background_charge = water.species.alkalinity() - 2.0 * totals.calcium
   RawWater { water, analyzed }
 }
 
