@@ -6,9 +6,10 @@
 // enough, as they do for targets that were rounded to six decimals.
 import ./analysis { Analysis }
 import ./bisection { bisect }
+import ./chemicals { Doses, no_doses, without_rounding }
 import ./equilibrium { BeyondPrecision, Equilibria, Finite, antilog }
 import ./trial { Trial }
-import ./water { Doses, RawWater, Water }
+import ./water { RawWater, Water }
 
 pub const charge_tolerance = 1e-10  // This is in eq/L, and comes from the spec.
 pub const target_tolerance = 1e-6   // This is for both pH and the saturation index.
@@ -17,14 +18,9 @@ pub const target_tolerance = 1e-6   // This is for both pH and the saturation in
 // room for rounding.
 const reach = 6e-7
 
-// A dose is a difference of larger amounts. Below this fraction of them, it's only rounding.
-const rounding_fraction = 1e-13
-
 // How far the forward solution may be from the targets, for the exact doses and for any others.
 pub const exact_miss = target_tolerance / 2.0
 const near_miss = 7e-7
-
-pub const no_doses = Doses { lime: 0.0, acid: 0.0 }
 
 pub data Target { ph: Finite, saturation_index: Finite }
 
@@ -35,13 +31,6 @@ pub type Outcome =
   | reached(Plan)
   | negative_dose(needed: Doses)  // Each chemical whose dose is below 0 is an obstacle.
   | no_carbonate                  // Neither chemical adds any.
-
-// Without this, a target that takes exactly no dose would be refused whenever it rounded down.
-pub fn without_rounding(dose: F64, scale: F64) -> F64 {
-  claim identical(result, if dose.abs() <= 1e-13 * scale { 0.0 } else { dose })
-
-  if dose.abs() <= rounding_fraction * scale { 0.0 } else { dose }
-}
 
 // Returns the one solution, in which either dose may be negative.
 fn needed_doses(equilibria: Equilibria, raw: Water, target: Target) -> Doses {

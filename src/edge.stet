@@ -4,9 +4,9 @@
 // to the same pH, only adds calcium. So one chemical gives the lowest index at each pH, and the
 // highest pH at each index. These functions take any finite number, and don't check their answers.
 import ./bisection { bisect }
-import ./dosing { no_doses, without_rounding }
+import ./chemicals { Doses, no_doses, without_rounding }
 import ./equilibrium { Equilibria, Species }
-import ./water { Doses, Water }
+import ./water { Water }
 
 // An index that's this close to the water's own differs from it only by rounding.
 const index_rounding = 1e-13

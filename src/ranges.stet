@@ -8,10 +8,11 @@ part proofs/ranges
 
 import json { Json }
 import ./analysis { Analysis }
-import ./dosing { Outcome, Plan, Target, exact_miss, no_doses }
+import ./chemicals { Doses, no_doses }
+import ./dosing { Outcome, Plan, Target, exact_miss }
 import ./edge
 import ./equilibrium { BeyondPrecision, Equilibria, Finite }
-import ./water { Doses, RawWater, Water }
+import ./water { RawWater, Water }
 
 // The ends count as inside, and one that's none sets no limit.
 pub data Range { min: Finite? = none, max: Finite? = none }

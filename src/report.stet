@@ -1,9 +1,10 @@
 // Puts the results into words for the chemist.
 import printf
 import unicode
+import ./chemicals { Doses, acid_mg_per_eq, lime_mg_per_mol }
 import ./dosing { Outcome, Plan }
 import ./feeder { Settings, Stepping }
-import ./water { Doses, RawWater, Water, acid_mg_per_eq, lime_mg_per_mol }
+import ./water { RawWater, Water }
 import ./way_out { WayOut }
 
 fn scientific(x: F64, places: Size) -> Text { printf.format_double(x, 'e', places) }

@@ -1,7 +1,7 @@
+import ./chemicals { Doses }
 import ./dosing { Plan }
 import ./inputs { example }
 import ./samples { soft_water, water_of }
-import ./water { Doses }
 
 // Each field that can get a warning, with its text in the example, its limit and the next float.
 const limits: List<(Text, Text, Text, Text)> = [

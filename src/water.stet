@@ -2,6 +2,7 @@
 import math
 import ./analysis { Analysis, Ion }
 import ./bisection { bisect }
+import ./chemicals { Doses }
 import ./equilibrium { BeyondPrecision, Equilibria, Species, antilog, full_precision }
 
 // How far rounding may have moved a net charge, as a fraction of the charges that were summed.
@@ -210,12 +211,6 @@ pub fn RawWater.new(equilibria: Equilibria, analysis: Analysis) -> RawWater {
   water.totals.inert_ion = 0.0 - analyzed.imbalance()  // A minus sign alone would make 0 into -0.
   RawWater { water, analyzed }
 }
-
-// A dose per liter: lime in moles of Ca(OH)2, and strong acid in equivalents.
-pub data Doses { lime: F64, acid: F64 }
-
-pub const lime_mg_per_mol = 74_093.0  // Ca(OH)2
-pub const acid_mg_per_eq = 36_461.0   // HCl
 
 // Solves forward: adds the doses, and finds the pH at which the charges balance.
 pub fn Water.dosed(self, equilibria: Equilibria, doses: Doses) -> Water {
