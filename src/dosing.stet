@@ -5,8 +5,8 @@
 // That's the only exact solution. If it has a negative dose, other doses may still come close
 // enough, as they do for targets that were rounded to six decimals.
 import ./analysis { Analysis }
-import ./bisection { bisect }
 import ./chemicals { Doses, no_doses, without_rounding }
+import ./edge
 import ./equilibrium { BeyondPrecision, Equilibria, Finite, antilog }
 import ./trial { Trial }
 import ./water { RawWater, Water }
@@ -51,23 +51,18 @@ fn is_within(water: Water, target: Target, miss: F64) -> Bool {
     and water.saturation_index.is_near(target.saturation_index, miss)
 }
 
-// How far the doses leave the pH and the index above their targets, added together.
-fn overshoot(equilibria: Equilibria, raw: Water, target: Target, doses: Doses) -> F64 {
-  treated = raw.dosed(equilibria, doses)
-  (treated.ph - target.ph) + (treated.saturation_index - target.saturation_index)
+// How far the pH and the index are above their targets, added together.
+fn overshoot(water: Water, target: Target) -> F64 {
+  (water.ph - target.ph) + (water.saturation_index - target.saturation_index)
 }
 
 // Returns the doses that come closest to targets that none meet exactly. Those are of one chemical,
 // since adding the other and restoring the pH only raises the index, which is already too high. A
 // chemical moves the pH and the index the same way, so it's closest where their misses cancel.
 fn nearest_doses(equilibria: Equilibria, raw: Water, target: Target) -> Doses {
-  if overshoot(equilibria, raw, target, no_doses) < 0.0 {
-    lime = bisect(dose => overshoot(equilibria, raw, target, Doses { lime: dose, acid: 0.0 }) < 0.0)
-    Doses { lime, acid: 0.0 }
-  } else {
-    acid = bisect(dose => overshoot(equilibria, raw, target, Doses { lime: 0.0, acid: dose }) > 0.0)
-    Doses { lime: 0.0, acid }
-  }
+  // Start from the pH that's solved for, as each dose's is, since rounding can move it a little.
+  untreated = raw.dosed(equilibria, no_doses)
+  edge.doses_to_cancel(equilibria, untreated, water => overshoot(water, target))
 }
 
 // The result may use `miss` of the targets' tolerance, and the rest is for the doubt in it. The

@@ -25,21 +25,23 @@ pub fn doses_for_ph(equilibria: Equilibria, raw: Water, ph: F64) -> Doses {
   }
 }
 
-// This searches the doses and not the pH, since in water with no calcium, lime that's too little to
-// move the pH still sets the index.
-pub fn doses_for_index(equilibria: Equilibria, raw: Water, index: F64) -> Doses {
-  if raw.saturation_index.is_near(index, index_rounding) { return no_doses }
-  if raw.saturation_index < index {
-    lime = bisect(dose => index_after(equilibria, raw, Doses { lime: dose, acid: 0.0 }) < index)
+// Finds the dose of one chemical that brings a water's `excess` to 0. That has to be a measure that
+// lime raises and acid lowers.
+pub fn doses_to_cancel(equilibria: Equilibria, raw: Water, excess: fn(Water) -> F64) -> Doses {
+  if excess(raw) < 0.0 {
+    lime = bisect(dose => excess(raw.dosed(equilibria, Doses { lime: dose, acid: 0.0 })) < 0.0)
     Doses { lime, acid: 0.0 }
   } else {
-    acid = bisect(dose => index_after(equilibria, raw, Doses { lime: 0.0, acid: dose }) > index)
+    acid = bisect(dose => excess(raw.dosed(equilibria, Doses { lime: 0.0, acid: dose })) > 0.0)
     Doses { lime: 0.0, acid }
   }
 }
 
-fn index_after(equilibria: Equilibria, raw: Water, doses: Doses) -> F64 {
-  raw.dosed(equilibria, doses).saturation_index
+// This searches the doses and not the pH, since in water with no calcium, lime that's too little to
+// move the pH still sets the index.
+pub fn doses_for_index(equilibria: Equilibria, raw: Water, index: F64) -> Doses {
+  if raw.saturation_index.is_near(index, index_rounding) { return no_doses }
+  doses_to_cancel(equilibria, raw, water => water.saturation_index - index)
 }
 
 pub fn lowest_index(equilibria: Equilibria, raw: Water, ph: F64) -> F64 {

@@ -46,7 +46,7 @@ test "a water's own pH and index take no dose, even if they're off by rounding" 
 test "with no calcium, lime that's too little to move the pH still sets the index" {
   water = water_of(Analysis { ..soft_water, calcium_mol_per_l: 0.0 })
   doses = doses_for_index(equilibria(), water, -30.0)
-  expect index_after(equilibria(), water, doses).is_near(-30.0, 1e-13)
+  expect water.dosed(equilibria(), doses).saturation_index.is_near(-30.0, 1e-13)
   expect highest_ph(equilibria(), water, -30.0).is_near(7.2, 1e-13)
 }
 
