@@ -8,6 +8,7 @@ import ./analysis { Analysis }
 import ./chemicals { Doses, no_doses, without_rounding }
 import ./edge
 import ./equilibrium { BeyondPrecision, Equilibria, Finite, antilog }
+import ./targets { Target }
 import ./trial { Trial }
 import ./water { RawWater, Water }
 
@@ -21,8 +22,6 @@ const reach = 6e-7
 // How far the forward solution may be from the targets, for the exact doses and for any others.
 pub const exact_miss = target_tolerance / 2.0
 const near_miss = 7e-7
-
-pub data Target { ph: Finite, saturation_index: Finite }
 
 // Doses, and the water that comes of solving forward from them.
 pub data Plan { doses: Doses, treated: Water }

@@ -8,7 +8,7 @@ part proofs/feeder
 import ./chemicals { Doses, acid_mg_per_eq, lime_mg_per_mol }
 import ./dosing { Outcome, Plan, charge_tolerance, exact_miss, target_tolerance }
 import ./equilibrium { BeyondPrecision, Equilibria }
-import ./ranges { Ranges, is_nearly_inside }
+import ./targets { Ranges, is_nearly_inside }
 import ./water { Water }
 
 // This is exact, and prints with all three places, so what's printed is what was solved.

@@ -1,6 +1,7 @@
 import ./analysis { Analysis }
-import ./ranges { Range }
+import ./ranges
 import ./samples { Position, Sample, between, equilibria, magnitude, soft_water, water_of }
+import ./targets { Range }
 
 fn stepping_for(analysis: Analysis, ph: Range, saturation_index: Range, step: Step?) -> Stepping {
   (raw, wanted) = (water_of(analysis), Ranges { ph, saturation_index })

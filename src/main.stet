@@ -9,6 +9,7 @@ import ./feeder
 import ./problem
 import ./ranges
 import ./report
+import ./targets { Ranges }
 import ./warnings
 import ./water { RawWater, Water }
 import ./way_out
@@ -44,7 +45,7 @@ fn warn(lines: [Text]) {
 spec fn answer_for(
   equilibria: Equilibria,
   water: Water,
-  target: ranges.Ranges,
+  target: Ranges,
   outcome: Outcome,
   step: feeder.Step?,
 ) -> Text {

@@ -2,7 +2,7 @@
 import json { Json }
 import ./analysis { Analysis }
 import ./equilibrium { Coefficients, Constants, Finite }
-import ./ranges { Range, Ranges }
+import ./targets { Range, Ranges }
 
 pub type NumberOrRange = number(Finite) | range(Range)
 

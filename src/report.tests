@@ -1,7 +1,7 @@
 import ./analysis { Analysis, Ion }
-import ./dosing { Target }
 import ./equilibrium { BeyondPrecision, Constants, Equilibria }
 import ./samples { Position, between, constants, ideal_coefficients, magnitude }
+import ./targets { Target }
 
 // At pH 7, these make H+ equal OH-, and split carbonate 1 : 10 : 1, for 1 equivalent a mole.
 fn round_equilibria() -> Equilibria {

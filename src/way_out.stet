@@ -1,8 +1,8 @@
 // Targets that can be reached, to offer in place of those that were refused.
-import ./dosing { Outcome, Target }
+import ./dosing { Outcome }
 import ./edge
 import ./equilibrium { BeyondPrecision, Equilibria, Finite }
-import ./ranges { Ranges }
+import ./targets { Ranges, Target }
 import ./water { Water }
 
 // Each pair keeps one of the refused targets. It's none if the numbers are too extreme for doses.

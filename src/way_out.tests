@@ -1,6 +1,7 @@
 import ./analysis { Analysis }
-import ./ranges { Range }
+import ./ranges
 import ./samples { Position, Sample, between, equilibria, soft_water, water_of }
+import ./targets { Range }
 
 fn way_out_of(water: Water, target: Target) -> WayOut {
   wanted = Ranges {

@@ -1,16 +1,6 @@
 // The terms that the claims about ranges use.
 part of ranges
 
-spec fn is_inside(x: F64, range: Range) -> Bool {
-  (range.min is none or range.min is some(low) and low <= x)
-    and (range.max is none or range.max is some(high) and x <= high)
-}
-
-pub spec fn is_nearly_inside(x: F64, range: Range) -> Bool {
-  (range.min is none or range.min is some(low) and x - low >= -1e-6)
-    and (range.max is none or range.max is some(high) and x - high <= 1e-6)
-}
-
 spec fn is_near_end(x: F64, end: Finite?) -> Bool { end is some(at) and (x - at).abs() <= 1e-6 }
 
 proof fn near_an_end_is_nearly_inside(x: F64, range: Range) {
