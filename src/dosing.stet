@@ -8,28 +8,10 @@ import ./analysis { Analysis }
 import ./chemicals { Doses, no_doses, without_rounding }
 import ./edge
 import ./equilibrium { BeyondPrecision, Equilibria, Finite, antilog }
+import ./plan { Outcome, confirmed_plan, reach }
 import ./targets { Target }
 import ./trial { Trial }
 import ./water { RawWater, Water }
-
-pub const charge_tolerance = 1e-10  // This is in eq/L, and comes from the spec.
-pub const target_tolerance = 1e-6   // This is for both pH and the saturation index.
-
-// Targets that some doses come this close to aren't refused. The rule is 5e-7, and the rest is
-// room for rounding.
-const reach = 6e-7
-
-// How far the forward solution may be from the targets, for the exact doses and for any others.
-pub const exact_miss = target_tolerance / 2.0
-const near_miss = 7e-7
-
-// Doses, and the water that comes of solving forward from them.
-pub data Plan { doses: Doses, treated: Water }
-
-pub type Outcome =
-  | reached(Plan)
-  | negative_dose(needed: Doses)  // Each chemical whose dose is below 0 is an obstacle.
-  | no_carbonate                  // Neither chemical adds any.
 
 // Returns the one solution, in which either dose may be negative.
 fn needed_doses(equilibria: Equilibria, raw: Water, target: Target) -> Doses {
@@ -45,11 +27,6 @@ fn needed_doses(equilibria: Equilibria, raw: Water, target: Target) -> Doses {
   Doses { lime: without_rounding(lime, calcium), acid: without_rounding(excess, scale) }
 }
 
-fn is_within(water: Water, target: Target, miss: F64) -> Bool {
-  water.ph.is_near(target.ph, miss)
-    and water.saturation_index.is_near(target.saturation_index, miss)
-}
-
 // How far the pH and the index are above their targets, added together.
 fn overshoot(water: Water, target: Target) -> F64 {
   (water.ph - target.ph) + (water.saturation_index - target.saturation_index)
@@ -62,30 +39,6 @@ fn nearest_doses(equilibria: Equilibria, raw: Water, target: Target) -> Doses {
   // Start from the pH that's solved for, as each dose's is, since rounding can move it a little.
   untreated = raw.dosed(equilibria, no_doses)
   edge.doses_to_cancel(equilibria, untreated, water => overshoot(water, target))
-}
-
-// The result may use `miss` of the targets' tolerance, and the rest is for the doubt in it. The
-// saturation index moves at most twice as far as the pH.
-pub fn is_sure(equilibria: Equilibria, treated: Water, miss: F64) -> Bool {
-  treated.has_sure_ph(equilibria, (target_tolerance - miss) / 2.0)
-    and treated.is_in_balance(charge_tolerance)
-}
-
-fn meets(equilibria: Equilibria, treated: Water, target: Target, miss: F64) -> Bool {
-  is_within(treated, target, miss) and is_sure(equilibria, treated, miss)
-}
-
-// The forward solution knows nothing of the targets, so it's a real check of the doses.
-fn checked_plan(
-  equilibria: Equilibria,
-  raw: Water,
-  target: Target,
-  doses: Doses,
-  miss: F64,
-) -> Plan {
-  treated = raw.dosed(equilibria, doses)
-  if not meets(equilibria, treated, target, miss) { fail BeyondPrecision {} }
-  Plan { doses, treated }
 }
 
 // At the target pH, the water's own calcium already overshoots the index, and lime only adds more.
@@ -193,9 +146,10 @@ pub fn solve(equilibria: Equilibria, raw: Water, target: Target) -> Outcome {
   }
 
   if raw.totals.carbonate == 0.0 { return :no_carbonate }
+  wanted = target.as_ranges()
   needed = needed_doses(equilibria, raw, target)
   if needed.lime < 0.0 or needed.acid < 0.0 {
-    is_close_enough = is_within(raw, target, reach)
+    is_close_enough = wanted.admit(raw, reach)
     if not is_close_enough and is_out_of_reach(equilibria, raw, target) {
       if not is_fair_refusal(equilibria, raw, target, needed) { fail BeyondPrecision {} }
       return :negative_dose(needed)
@@ -207,10 +161,10 @@ pub fn solve(equilibria: Equilibria, raw: Water, target: Target) -> Outcome {
       nearest_doses(equilibria, raw.without_bystanders(), target)
     }
 
-    return :reached(checked_plan(equilibria, raw, target, doses, near_miss))
+    return :reached(confirmed_plan(equilibria, raw, wanted, doses, :nearest_to_numbers))
   }
 
-  :reached(checked_plan(equilibria, raw, target, needed, exact_miss))
+  :reached(confirmed_plan(equilibria, raw, wanted, needed, :exact_for_numbers))
 }
 
 // Two waters that differ only in their other ions and their imbalance need the same doses.

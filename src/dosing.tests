@@ -1,3 +1,4 @@
+import ./bisection { bisect }
 import ./equilibrium { Coefficients, Constants }
 import ./samples {
   Position, Sample, between, coefficients, constants, equilibria, magnitude, soft_water, water_of,
@@ -189,30 +190,6 @@ test "water with no calcium can be dosed" {
   expect outcome_for(Analysis { ..soft_water, calcium_mol_per_l: 0.0 }, 8.0, 0.0) is :reached(_)
 }
 
-test "the check rejects water that misses a target or is out of balance" {
-  water = water_of(soft_water)
-  target = Target { ph: water.ph, saturation_index: water.saturation_index }
-  miss = each(exact_miss, near_miss)
-  expect meets(equilibria(), water, target, miss)
-
-  sign = each(-1.0, 1.0)
-  expect not meets(equilibria(), Water { ..water, ph: water.ph + sign * 2e-6 }, target, miss)
-  expect not meets(
-    equilibria(),
-    water,
-    Target { ..target, saturation_index: water.saturation_index + sign * 2e-6 },
-    miss,
-  )
-
-  var unbalanced = copy water
-  unbalanced.totals.background_charge += sign * 2e-10
-  expect not meets(equilibria(), unbalanced, target, miss)
-
-  var wrong_inert_ion = copy water
-  wrong_inert_ion.totals.inert_ion += sign * 2e-10
-  expect not meets(equilibria(), wrong_inert_ion, target, miss)
-}
-
 test "the check rejects any refusal of targets that some doses reach" (
   sample: Sample,
   lime: Position,
@@ -270,6 +247,22 @@ test "a dose that's only negative by rounding blames no chemical" {
 test "targets that floats can't solve for aren't blamed on a chemical" {
   (ph, index) = each((8.0, 400.0), (8.0, 30.0), (400.0, 0.0), (-200.0, 0.0))
   expect outcome_for(soft_water, ph, index) fails BeyondPrecision {}
+}
+
+// The carbonate just fits a float at this pH, and rounding leaves some treated waters a hair lower.
+test "numbers get their doses even at the very edge of underflow" {
+  odd = Equilibria(Constants { ..constants, pk2: 307.0 }, coefficients)
+  raw = RawWater(odd, Analysis { ..soft_water, ph: 8.0 }).water
+  ph = bisect(at => odd.species(1.2e-3, F64(10).pow(-at)).carbonate < F64.smallest_normal())
+
+  var underflows = 0
+  for tenths in 1..=20 {
+    saturation_index = edge.lowest_index(odd, raw, ph) + F64(tenths) / 10.0
+    :reached(plan) = solve(odd, raw, Target { ph, saturation_index }) else panic("it was refused")
+    if plan.treated.species.carbonate < F64.smallest_normal() { underflows += 1 }
+  }
+
+  expect underflows > 0
 }
 
 test "a dose that overflows isn't given or blamed" {

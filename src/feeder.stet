@@ -6,8 +6,8 @@
 part proofs/feeder
 
 import ./chemicals { Doses, acid_mg_per_eq, lime_mg_per_mol }
-import ./dosing { Outcome, Plan, charge_tolerance, exact_miss, target_tolerance }
 import ./equilibrium { BeyondPrecision, Equilibria }
+import ./plan { Outcome, Plan, target_tolerance, undosed_plan }
 import ./targets { Ranges, is_nearly_inside }
 import ./water { Water }
 
@@ -65,19 +65,6 @@ fn doses_of(lime: MgPerL, acid: MgPerL) -> Doses {
   Doses { lime: in_moles(lime, lime_mg_per_mol), acid: in_moles(acid, acid_mg_per_eq) }
 }
 
-// The doubt in the water, and in the constants' logarithms, has to fit in what its miss leaves
-// over.
-fn is_sure(equilibria: Equilibria, ranges: Ranges, treated: Water) -> Bool {
-  miss = ranges.miss(treated) + equilibria.log_scale * F64.epsilon()
-  dosing.is_sure(equilibria, treated, max(miss, exact_miss))
-}
-
-// With no doses there's nothing to solve, so only the water's balance is left to confirm.
-fn undosed(raw: Water) -> Settings {
-  if not raw.is_in_balance(charge_tolerance) { fail BeyondPrecision {} }
-  Settings { lime: 0, acid: 0, plan: Plan { doses: doses_of(0, 0), treated: raw } }
-}
-
 fn checked_steps(
   equilibria: Equilibria,
   raw: Water,
@@ -86,7 +73,9 @@ fn checked_steps(
   step: Step,
 ) -> Stepping {
   // Water that's just outside a range has a trace for its least dose, which isn't worth a step.
-  if ranges.admit(raw, target_tolerance) { return :in_steps(undosed(raw)) }
+  if ranges.admit(raw, target_tolerance) {
+    return :in_steps(Settings { lime: 0, acid: 0, plan: undosed_plan(raw) })
+  }
 
   takes_both = least.lime > 0.0 and least.acid > 0.0
   max_lime = highest_allowed(least.lime, lime_mg_per_mol)
@@ -106,18 +95,13 @@ fn checked_steps(
     invariant if lime > first_lime or acid > first_acid { first_misses }
     decreases max(max_lime.units - lime.units, 0) + max(max_acid.units - acid.units, 0)
 
-    doses = doses_of(lime, acid)
-    treated = raw.dosed(equilibria, doses)
-    treated.check_index()
-    if ranges.admit(treated, target_tolerance) {
-      if not is_sure(equilibria, ranges, treated) { fail BeyondPrecision {} }
-      return :in_steps(Settings { lime, acid, plan: Plan { doses, treated } })
-    }
+    plan = Plan(equilibria, raw, doses_of(lime, acid))
+    if plan.lands(equilibria, ranges, :steps) { return :in_steps(Settings { lime, acid, plan }) }
 
     // Lime raises both the pH and the index, and acid lowers both. So above a max, this acid can't
     // land with more lime, and below a min, this lime can't land with more acid. No pair that lands
     // is ever passed, and the first that's found has the least of each.
-    if ranges.are_exceeded_by(treated, target_tolerance) {
+    if ranges.are_exceeded_by(plan.treated, target_tolerance) {
       acid = next_step(acid, step)
     } else {
       lime = next_step(lime, step)

@@ -3,9 +3,9 @@ must not panic
 import cli
 import io
 import json
-import ./dosing { Outcome }
 import ./equilibrium { BeyondPrecision, Equilibria }
 import ./feeder
+import ./plan { Outcome }
 import ./problem
 import ./ranges
 import ./report

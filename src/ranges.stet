@@ -8,9 +8,10 @@ part proofs/ranges
 
 import ./analysis { Analysis }
 import ./chemicals { Doses, no_doses }
-import ./dosing { Outcome, Plan, exact_miss }
+import ./dosing
 import ./edge
 import ./equilibrium { BeyondPrecision, Equilibria, Finite }
+import ./plan { Outcome, Plan, confirmed_plan, usual_miss }
 import ./targets { Range, Ranges, Target, is_inside, is_nearly_inside }
 import ./water { RawWater, Water }
 
@@ -60,7 +61,7 @@ fn approach(equilibria: Equilibria, raw: Water, ranges: Ranges) -> Approach {
   :at_most_one_chemical(least_of_one_chemical(equilibria, raw, ranges))
 }
 
-fn is_at(end: Finite?, x: F64) -> Bool { end is some(limit) and x.is_near(limit, exact_miss) }
+fn is_at(end: Finite?, x: F64) -> Bool { end is some(limit) and x.is_near(limit, usual_miss) }
 
 // Any less lime would leave the water below a min, and any less acid would leave it above a max.
 // Water with no calcium may need less lime than a float holds, and then it gets the smallest float.
@@ -71,15 +72,11 @@ fn stops_at_edge(ranges: Ranges, doses: Doses, treated: Water) -> Bool {
   (doses.lime < 1e-307 or is_at_min) and (doses.acid == 0.0 or is_at_max)
 }
 
-// The forward solution knows nothing of the ranges, so it's a real check of the doses.
-fn checked_plan(equilibria: Equilibria, raw: Water, ranges: Ranges, doses: Doses) -> Plan {
-  treated = raw.dosed(equilibria, doses)
-  treated.check_index()
-  is_right = ranges.admit(treated, exact_miss)
-    and stops_at_edge(ranges, doses, treated)
-    and dosing.is_sure(equilibria, treated, exact_miss)
-  if not is_right { fail BeyondPrecision {} }
-  Plan { doses, treated }
+// Besides landing, the least doses have to go no further into the ranges than they need.
+fn least_plan(equilibria: Equilibria, raw: Water, ranges: Ranges, doses: Doses) -> Plan {
+  plan = confirmed_plan(equilibria, raw, ranges, doses, :least_for_ranges)
+  if not stops_at_edge(ranges, doses, plan.treated) { fail BeyondPrecision {} }
+  plan
 }
 
 pub fn solve(equilibria: Equilibria, raw: Water, ranges: Ranges) -> Outcome {
@@ -159,7 +156,7 @@ pub fn solve(equilibria: Equilibria, raw: Water, ranges: Ranges) -> Outcome {
       :reached(plan) = dosing.solve(equilibria, raw, corner) else fail BeyondPrecision {}
       :reached(plan)
     }
-    :at_most_one_chemical(doses) => :reached(checked_plan(equilibria, raw, ranges, doses))
+    :at_most_one_chemical(doses) => :reached(least_plan(equilibria, raw, ranges, doses))
     :no_carbonate => :no_carbonate
   }
 }

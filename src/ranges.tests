@@ -190,7 +190,7 @@ test "the check rejects doses that fall short of the ranges, or go further in th
   least = plan_for(soft_water, ph, index).doses
   share = each(0.9999, 1.0001)
   doses = Doses { lime: share * least.lime, acid: share * least.acid }
-  expect checked_plan(
+  expect least_plan(
     equilibria(),
     water,
     Ranges { ph, saturation_index: index },

@@ -2,8 +2,8 @@
 import printf
 import unicode
 import ./chemicals { Doses, acid_mg_per_eq, lime_mg_per_mol }
-import ./dosing { Outcome, Plan }
 import ./feeder { Settings, Stepping }
+import ./plan { Outcome, Plan }
 import ./water { RawWater, Water }
 import ./way_out { WayOut }
 

@@ -1,4 +1,5 @@
 import ./analysis { Analysis, Ion }
+import ./dosing
 import ./equilibrium { BeyondPrecision, Constants, Equilibria }
 import ./samples { Position, between, constants, ideal_coefficients, magnitude }
 import ./targets { Target }

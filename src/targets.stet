@@ -38,6 +38,10 @@ fn Range.miss(self, x: F64) -> F64 {
 
 pub data Ranges { ph: Range, saturation_index: Range }
 
+pub fn Target.as_ranges(self) -> Ranges {
+  Ranges { ph: Range.exactly(@ph), saturation_index: Range.exactly(@saturation_index) }
+}
+
 pub fn Ranges.admit(self, water: Water, miss: F64) -> Bool {
   @ph.admits(water.ph, miss) and @saturation_index.admits(water.saturation_index, miss)
 }

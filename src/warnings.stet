@@ -1,6 +1,6 @@
 // Numbers that are solved as written, but that the chemist should check. Each warning is one line.
-import ./dosing { Outcome }
 import ./feeder { Step, Stepping, smallest_step }
+import ./plan { Outcome }
 import ./problem { Problem }
 import ./water { Charges }
 

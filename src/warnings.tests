@@ -1,6 +1,6 @@
 import ./chemicals { Doses }
-import ./dosing { Plan }
 import ./inputs { example }
+import ./plan { Plan }
 import ./samples { soft_water, water_of }
 
 // Each field that can get a warning, with its text in the example, its limit and the next float.

@@ -1,7 +1,8 @@
 // Targets that can be reached, to offer in place of those that were refused.
-import ./dosing { Outcome }
+import ./dosing
 import ./edge
 import ./equilibrium { BeyondPrecision, Equilibria, Finite }
+import ./plan { Outcome }
 import ./targets { Ranges, Target }
 import ./water { Water }
 
