@@ -1,4 +1,4 @@
-// Rounds doses up to the steps that a feeder can be set to.
+// Gives doses in the steps that a feeder can be set to.
 //
 // The least doses land on a range's edge, so rounding them up may carry the water out of a range,
 // or off a number. The rounded doses are therefore solved forward, and checked like any others.
@@ -22,6 +22,10 @@ pub type Step = MgPerL
 // How far above its least dose each chemical may go, when it takes both.
 const max_extra: MgPerL = 10
 
+// The units of an MgPerL are micrograms a liter.
+const lime_micrograms_per_mol = lime_mg_per_mol * 1000.0
+const acid_micrograms_per_eq = acid_mg_per_eq * 1000.0
+
 // What the feeders are set to, and the plan for just those amounts.
 pub data Settings { lime: MgPerL, acid: MgPerL, plan: Plan }
 
@@ -36,19 +40,19 @@ pub fn Stepping.applied_to(self, solved: Outcome) -> Outcome {
   if self is :in_steps(settings) { :reached(settings.plan) } else { solved }
 }
 
-fn rounded_up(dose: F64, mg_per_mol: F64, step: Step) -> MgPerL {
-  claim if succeeds { is_rounded_up(result, dose * (mg_per_mol * 1000.0), step) }
+fn rounded_up(dose: F64, micrograms_per_mol: F64, step: Step) -> MgPerL {
+  claim if succeeds { is_rounded_up(result, dose * micrograms_per_mol, step) }
   claim if succeeds and dose == 0.0 { result == 0 }
 
-  micrograms = dose * (mg_per_mol * 1000.0)
+  micrograms = dose * micrograms_per_mol
   thousandths = micrograms.ceil().to_int(0, Int.max_value() - step.units)
     else fail BeyondPrecision {}
   prove if micrograms == 0.0 { micrograms.ceil() == 0.0 }
   MgPerL.units(thousandths.round_up(step.units))
 }
 
-fn highest_allowed(dose: F64, mg_per_mol: F64) -> MgPerL {
-  micrograms = dose * (mg_per_mol * 1000.0)
+fn highest_allowed(dose: F64, micrograms_per_mol: F64) -> MgPerL {
+  micrograms = dose * micrograms_per_mol
   thousandths = micrograms.floor().to_int(0, Int.max_value() - max_extra.units)
     else fail BeyondPrecision {}
   MgPerL.units(thousandths) + max_extra
@@ -58,14 +62,56 @@ fn next_step(setting: MgPerL, step: Step) -> MgPerL {
   setting.checked_add(step) else fail BeyondPrecision {}
 }
 
-// This rounds only once, so that 148.186 mg/L of lime is no more than 0.002 mol/L.
-fn in_moles(mass: MgPerL, mg_per_mol: F64) -> F64 { F64(mass.units) / (mg_per_mol * 1000.0) }
-
+// Each dose is rounded only once, so that 148.186 mg/L of lime is no more than 0.002 mol/L.
 fn doses_of(lime: MgPerL, acid: MgPerL) -> Doses {
-  Doses { lime: in_moles(lime, lime_mg_per_mol), acid: in_moles(acid, acid_mg_per_eq) }
+  Doses {
+    lime: F64(lime.units) / lime_micrograms_per_mol,
+    acid: F64(acid.units) / acid_micrograms_per_eq,
+  }
 }
 
-fn checked_steps(
+fn Settings.new(equilibria: Equilibria, raw: Water, lime: MgPerL, acid: MgPerL) -> Settings {
+  Settings { lime, acid, plan: Plan(equilibria, raw, doses_of(lime, acid)) }
+}
+
+// Searches upward from the rounded doses, which missed.
+//
+// Lime raises both the pH and the index, and acid lowers both. So above a max, this acid can't land
+// with more lime, and below a min, this lime can't land with more acid. No pair that lands is ever
+// passed, and the first that's found has the least of each.
+fn higher_steps(
+  equilibria: Equilibria,
+  raw: Water,
+  ranges: Ranges,
+  least: Doses,
+  step: Step,
+  rounded: Settings,
+) -> Stepping {
+  proved require rounded.lime.units % step.units == 0 and rounded.acid.units % step.units == 0
+
+  max_lime = highest_allowed(least.lime, lime_micrograms_per_mol)
+  max_acid = highest_allowed(least.acid, acid_micrograms_per_eq)
+  var lime = rounded.lime, acid = rounded.acid, missed = rounded.plan.treated
+  loop {
+    invariant lime >= rounded.lime and lime.units % step.units == 0
+    invariant acid >= rounded.acid and acid.units % step.units == 0
+    decreases max(max_lime.units - lime.units, 0) + max(max_acid.units - acid.units, 0)
+
+    if ranges.are_exceeded_by(missed, target_tolerance) {
+      acid = next_step(acid, step)
+    } else {
+      lime = next_step(lime, step)
+    }
+
+    if lime > max_lime or acid > max_acid { return :off_target }
+    higher = Settings(equilibria, raw, lime, acid)
+    if higher.plan.lands(equilibria, ranges, :steps) { return :in_steps(higher) }
+    missed = higher.plan.treated
+  }
+}
+
+// Tries 0 of each, then the least doses rounded up, and then, if it takes both, higher steps.
+fn first_to_land(
   equilibria: Equilibria,
   raw: Water,
   ranges: Ranges,
@@ -77,41 +123,16 @@ fn checked_steps(
     return :in_steps(Settings { lime: 0, acid: 0, plan: undosed_plan(raw) })
   }
 
+  lime = rounded_up(least.lime, lime_micrograms_per_mol, step)
+  acid = rounded_up(least.acid, acid_micrograms_per_eq, step)
+  rounded = Settings(equilibria, raw, lime, acid)
+  if rounded.plan.lands(equilibria, ranges, :steps) { return :in_steps(rounded) }
+
   takes_both = least.lime > 0.0 and least.acid > 0.0
-  max_lime = highest_allowed(least.lime, lime_mg_per_mol)
-  max_acid = highest_allowed(least.acid, acid_mg_per_eq)
-  first_lime = rounded_up(least.lime, lime_mg_per_mol, step)
-  first_acid = rounded_up(least.acid, acid_mg_per_eq, step)
-  spec first_misses =
-    not ranges.admit(raw.dosed(equilibria, doses_of(first_lime, first_acid)), 1e-6)
-  var lime = first_lime, acid = first_acid
-  loop {
-    invariant lime >= first_lime and lime.units % step.units == 0
-    invariant acid >= first_acid and acid.units % step.units == 0
-    invariant if lime > first_lime or acid > first_acid {
-      takes_both and lime <= max_lime and acid <= max_acid
-    }
-
-    invariant if lime > first_lime or acid > first_acid { first_misses }
-    decreases max(max_lime.units - lime.units, 0) + max(max_acid.units - acid.units, 0)
-
-    plan = Plan(equilibria, raw, doses_of(lime, acid))
-    if plan.lands(equilibria, ranges, :steps) { return :in_steps(Settings { lime, acid, plan }) }
-
-    // Lime raises both the pH and the index, and acid lowers both. So above a max, this acid can't
-    // land with more lime, and below a min, this lime can't land with more acid. No pair that lands
-    // is ever passed, and the first that's found has the least of each.
-    if ranges.are_exceeded_by(plan.treated, target_tolerance) {
-      acid = next_step(acid, step)
-    } else {
-      lime = next_step(lime, step)
-    }
-
-    if not takes_both or lime > max_lime or acid > max_acid { return :off_target }
-  }
+  if takes_both { higher_steps(equilibria, raw, ranges, least, step, rounded) } else { :off_target }
 }
 
-pub fn round_up(
+pub fn set_in_steps(
   equilibria: Equilibria,
   raw: Water,
   ranges: Ranges,
@@ -177,5 +198,5 @@ pub fn round_up(
   }
 
   (:reached(plan), some(size)) = (outcome, step) else return :not_needed
-  checked_steps(equilibria, raw, ranges, plan.doses, size) catch BeyondPrecision(_) { :too_extreme }
+  first_to_land(equilibria, raw, ranges, plan.doses, size) catch BeyondPrecision(_) { :too_extreme }
 }

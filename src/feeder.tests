@@ -5,17 +5,18 @@ import ./targets { Range }
 
 fn stepping_for(analysis: Analysis, ph: Range, saturation_index: Range, step: Step?) -> Stepping {
   (raw, wanted) = (water_of(analysis), Ranges { ph, saturation_index })
-  round_up(equilibria(), raw, wanted, ranges.solve(equilibria(), raw, wanted), step)
+  set_in_steps(equilibria(), raw, wanted, ranges.solve(equilibria(), raw, wanted), step)
 }
 
 test "a dose goes up to the next step, and stays if it's on one" {
-  expect rounded_up(0.0, lime_mg_per_mol, 0.5) == 0 and rounded_up(-0.0, lime_mg_per_mol, 0.5) == 0
-  expect rounded_up(F64.smallest_normal(), lime_mg_per_mol, 0.5) == 0.5
-  expect rounded_up(6.9e-5, lime_mg_per_mol, 0.5) == 5.5
-  expect rounded_up(0.002, lime_mg_per_mol, 0.001) == 148.186
-  expect rounded_up(0.00200000000001, lime_mg_per_mol, 0.001) == 148.187
-  expect rounded_up(1000.0, acid_mg_per_eq, 100) == 36_461_000
-  expect rounded_up(1e300, acid_mg_per_eq, 100) fails BeyondPrecision {}
+  expect rounded_up(0.0, lime_micrograms_per_mol, 0.5) == 0
+    and rounded_up(-0.0, lime_micrograms_per_mol, 0.5) == 0
+  expect rounded_up(F64.smallest_normal(), lime_micrograms_per_mol, 0.5) == 0.5
+  expect rounded_up(6.9e-5, lime_micrograms_per_mol, 0.5) == 5.5
+  expect rounded_up(0.002, lime_micrograms_per_mol, 0.001) == 148.186
+  expect rounded_up(0.00200000000001, lime_micrograms_per_mol, 0.001) == 148.187
+  expect rounded_up(1000.0, acid_micrograms_per_eq, 100) == 36_461_000
+  expect rounded_up(1e300, acid_micrograms_per_eq, 100) fails BeyondPrecision {}
 }
 
 fn is_next_step(setting: MgPerL, mg_per_l: F64, step: Step) -> Bool {
@@ -36,7 +37,7 @@ test "doses that can't overshoot are always given in steps, with the water that 
 
   :reached(least) = ranges.solve(equilibria(), raw, wanted) else panic("it was refused")
   :in_steps(set) =
-    round_up(equilibria(), raw, wanted, :reached(least), step) else panic("it isn't in steps")
+    set_in_steps(equilibria(), raw, wanted, :reached(least), step) else panic("it isn't in steps")
   expect is_next_step(set.lime, least.doses.lime * 74_093.0, step)
   expect is_next_step(set.acid, least.doses.acid * 36_461.0, step)
 
@@ -135,7 +136,7 @@ test "both chemicals get the pair that lands with the least lime, and then the l
   }
 
   stepping =
-    round_up(equilibria(), raw, wanted, :reached(Plan { doses: least, treated: corner }), step)
+    set_in_steps(equilibria(), raw, wanted, :reached(Plan { doses: least, treated: corner }), step)
   if stepping is :in_steps(set) {
     expect expected == (set.lime, set.acid)
   } else {
@@ -155,7 +156,7 @@ test "each dose may be up to 10 mg/L above its least, before that's rounded" {
 
   (extra_lime, extra_acid) = (each(0.5, 9.9999, 10.0001), each(0.5, 9.9999, 10.0001))
   doses = Doses { lime: (30.0 - extra_lime) / 74_093.0, acid: (25.0 - extra_acid) / 36_461.0 }
-  stepping = round_up(equilibria(), raw, wanted, :reached(Plan { doses, treated }), 1)
+  stepping = set_in_steps(equilibria(), raw, wanted, :reached(Plan { doses, treated }), 1)
   if max(extra_lime, extra_acid) < 10.0 {
     expect stepping is :in_steps(set) and set.lime == 30 and set.acid == 25
   } else {

@@ -52,7 +52,7 @@ spec fn answer_for(
   report.answer(
     outcome,
     way_out.find(equilibria, water, target, outcome),
-    feeder.round_up(equilibria, water, target, outcome, step),
+    feeder.set_in_steps(equilibria, water, target, outcome, step),
   )
 }
 
@@ -106,7 +106,7 @@ fn run(options: Options) -> u8 {
 
   target = given.target.ranges()
   outcome = ranges.solve(equilibria, raw.water, target)
-  stepping = feeder.round_up(equilibria, raw.water, target, outcome, options.step)
+  stepping = feeder.set_in_steps(equilibria, raw.water, target, outcome, options.step)
   reachable = way_out.find(equilibria, raw.water, target, outcome)
   print("\n{report.answer(outcome, reachable, stepping)}")
   warn(warnings.about_doses(stepping.applied_to(outcome)))

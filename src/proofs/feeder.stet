@@ -33,7 +33,7 @@ spec fn rounding_misses(
   least: Doses,
   step: Step,
 ) -> Bool {
-  rounded_up(least.lime, 74_093.0, step) returns lime
-    and rounded_up(least.acid, 36_461.0, step) returns acid
+  rounded_up(least.lime, 74_093_000.0, step) returns lime
+    and rounded_up(least.acid, 36_461_000.0, step) returns acid
     and not is_on_target(raw.dosed(equilibria, fed(lime, acid)), ranges)
 }
