@@ -4,14 +4,15 @@
 // index then sets the calcium, which only lime supplies, and the balance of charge sets the acid.
 // That's the only exact solution. If it has a negative dose, other doses may still come close
 // enough, as they do for targets that were rounded to six decimals.
-import ./analysis { Analysis }
+part proofs/dosing
+
 import ./chemicals { Doses, no_doses, without_rounding }
 import ./edge
 import ./equilibrium { BeyondPrecision, Equilibria, Finite, antilog }
 import ./plan { Outcome, confirmed_plan, reach }
 import ./targets { Target }
 import ./trial { Trial }
-import ./water { RawWater, Water }
+import ./water { Water }
 
 // Returns the one solution, in which either dose may be negative.
 fn needed_doses(equilibria: Equilibria, raw: Water, target: Target) -> Doses {
@@ -126,10 +127,10 @@ pub fn solve(equilibria: Equilibria, raw: Water, target: Target) -> Outcome {
 
   // Water that's already within 5e-7 of both targets is never blamed on a chemical, and gets no
   // doses unless they're the exact ones.
-  spec is_on_target = (raw.ph - target.ph).abs() <= 5e-7
+  spec is_within_half_tolerance = (raw.ph - target.ph).abs() <= 5e-7
     and (raw.saturation_index - target.saturation_index).abs() <= 5e-7
-  claim if succeeds and is_on_target { result is not :negative_dose(_) }
-  claim if succeeds and result is :reached(plan) and is_on_target and not is_exact {
+  claim if succeeds and is_within_half_tolerance { result is not :negative_dose(_) }
+  claim if succeeds and result is :reached(plan) and is_within_half_tolerance and not is_exact {
     plan.doses.lime == 0.0 and plan.doses.acid == 0.0
   }
 
@@ -165,33 +166,4 @@ pub fn solve(equilibria: Equilibria, raw: Water, target: Target) -> Outcome {
   }
 
   :reached(confirmed_plan(equilibria, raw, wanted, needed, :exact_for_numbers))
-}
-
-// Two waters that differ only in their other ions and their imbalance need the same doses.
-pub proof fn imbalance_never_changes_doses(equilibria: Equilibria, a: Water, b: Water, to: Target) {
-  require identical(a.totals.calcium, b.totals.calcium)
-  require identical(a.totals.carbonate, b.totals.carbonate), identical(a.species, b.species)
-
-  claim identical(
-    needed_doses(equilibria, a, to) catch _ { none },
-    needed_doses(equilibria, b, to) catch _ { none },
-  )
-}
-
-// If an analysis gets doses, exact or not, other ions can't change them or turn them into a
-// refusal.
-pub proof fn imbalance_never_changes_answer(
-  equilibria: Equilibria,
-  a: Analysis,
-  b: Analysis,
-  to: Target,
-) {
-  require identical(b, Analysis { ..a, other_ions: b.other_ions })
-
-  claim if RawWater(equilibria, a) returns x
-      and RawWater(equilibria, b) returns y
-      and solve(equilibria, x.water, to) returns :reached(first)
-      and solve(equilibria, y.water, to) returns outcome {
-    outcome is :reached(second) and identical(first.doses, second.doses)
-  }
 }

@@ -73,8 +73,6 @@ pub data Species {
   carbonate: F64,
 }
 
-spec fn agree(a: F64, b: F64) -> Bool { (a - b).abs() <= 1e-13 * b }
-
 pub fn Equilibria.species(self, total_carbonate: F64, hydrogen_activity: F64) -> Species {
   // Real water is far inside these ranges.
   spec is_in_range = 1e-15 <= hydrogen_activity <= 10.0

@@ -1,17 +1,17 @@
 must not panic
 
+part proofs/command
+
 import cli
 import io
 import json
 import ./equilibrium { BeyondPrecision, Equilibria }
 import ./feeder
-import ./plan { Outcome }
 import ./problem
 import ./ranges
 import ./report
-import ./targets { Ranges }
 import ./warnings
-import ./water { RawWater, Water }
+import ./water { RawWater }
 import ./way_out
 
 // Calculates the lime and acid doses that bring water to a target pH and saturation index.
@@ -40,20 +40,6 @@ fn warn(lines: [Text]) {
   claim never uses Stdout
 
   for line in lines { io.print_error("limedose: warning: {line}") }
-}
-
-spec fn answer_for(
-  equilibria: Equilibria,
-  water: Water,
-  target: Ranges,
-  outcome: Outcome,
-  step: feeder.Step?,
-) -> Text {
-  report.answer(
-    outcome,
-    way_out.find(equilibria, water, target, outcome),
-    feeder.set_in_steps(equilibria, water, target, outcome, step),
-  )
 }
 
 fn run(options: Options) -> u8 {

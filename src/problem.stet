@@ -1,4 +1,6 @@
 // The input file. Every field is required, so that no result rests on a value that nobody chose.
+part proofs/problem
+
 import json { Json }
 import ./analysis { Analysis }
 import ./equilibrium { Coefficients, Constants, Finite }
@@ -16,13 +18,6 @@ fn NumberOrRange.as_range(self) -> Range {
 }
 
 pub data Targets { ph: NumberOrRange, saturation_index: NumberOrRange }
-
-spec fn means(given: NumberOrRange, range: Range) -> Bool {
-  match given {
-    :number(number) => range.min == number and range.max == number
-    :range(written) => identical(range, written)
-  }
-}
 
 pub fn Targets.ranges(self) -> Ranges {
   claim means(@ph, result.ph) and means(@saturation_index, result.saturation_index)

@@ -6,14 +6,13 @@
 // answer for their nearest corner.
 part proofs/ranges
 
-import ./analysis { Analysis }
 import ./chemicals { Doses, no_doses }
 import ./dosing
 import ./edge
 import ./equilibrium { BeyondPrecision, Equilibria, Finite }
 import ./plan { Outcome, Plan, confirmed_plan, usual_miss }
 import ./targets { Range, Ranges, Target, is_inside, is_nearly_inside }
-import ./water { RawWater, Water }
+import ./water { Water }
 
 // The dose of one chemical that reaches the end.
 fn to_ph(equilibria: Equilibria, raw: Water, end: Finite?) -> Doses {
@@ -158,31 +157,5 @@ pub fn solve(equilibria: Equilibria, raw: Water, ranges: Ranges) -> Outcome {
     }
     :at_most_one_chemical(doses) => :reached(least_plan(equilibria, raw, ranges, doses))
     :no_carbonate => :no_carbonate
-  }
-}
-
-// If an analysis gets doses, other ions can't change them or turn them into a refusal.
-pub proof fn imbalance_never_changes_answer(
-  equilibria: Equilibria,
-  a: Analysis,
-  b: Analysis,
-  ranges: Ranges,
-) {
-  require identical(b, Analysis { ..a, other_ions: b.other_ions })
-
-  claim if RawWater(equilibria, a) returns x
-      and RawWater(equilibria, b) returns y
-      and solve(equilibria, x.water, ranges) returns :reached(first)
-      and solve(equilibria, y.water, ranges) returns outcome {
-    outcome is :reached(second) and identical(first.doses, second.doses)
-  }
-
-  // Both waters are approached in the same way, and any corner gets the same doses in each.
-  if RawWater(equilibria, a) returns x and RawWater(equilibria, b) returns y {
-    prove identical(x.water.without_bystanders(), y.water.without_bystanders())
-    chosen = approach(equilibria, x.water.without_bystanders(), ranges)
-    if chosen is :as_numbers(corner) | :both_chemicals(corner) {
-      dosing.imbalance_never_changes_answer(equilibria, a, b, corner)
-    }
   }
 }

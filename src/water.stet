@@ -1,4 +1,6 @@
 // Water at equilibrium, and its balance of charge. Concentrations are in mol/L and charges in eq/L.
+part proofs/water
+
 import math
 import ./analysis { Analysis, Ion }
 import ./bisection { bisect }
@@ -79,28 +81,6 @@ pub fn Water.check_index(self) {
 pub fn Water.without_bystanders(self) -> Water {
   other_ions = Charges { positive: 0.0, negative: 0.0 }
   Water { ..self, totals: Totals { ..@totals, other_ions, inert_ion: 0.0 } }
-}
-
-// Each ion's charge times its amount. The other ions and the inert ion are already in equivalents.
-pub spec fn Water.net_charge(self) -> F64 {
-  2.0 * @totals.calcium
-    + 1.0 * @species.hydrogen
-    + -1.0 * @species.hydroxide
-    + -1.0 * @species.bicarbonate
-    + -2.0 * @species.carbonate
-    + -1.0 * @totals.acid_anion
-    + @totals.other_ions.positive
-    - @totals.other_ions.negative
-    + @totals.inert_ion
-}
-
-// The same without the signs.
-spec fn Water.gross_charge(self) -> F64 {
-  2.0 * (@totals.calcium + @species.carbonate)
-    + (@species.hydrogen + @species.hydroxide + @species.bicarbonate + @totals.acid_anion)
-    + @totals.other_ions.positive
-    + @totals.other_ions.negative
-    + @totals.inert_ion.abs()
 }
 
 // Returns true if no ion's amount is negative or over a million moles a liter. Floats couldn't show
@@ -240,26 +220,6 @@ pub fn Water.dosed(self, equilibria: Equilibria, doses: Doses) -> Water {
   }
 
   Water(equilibria, totals, balancing_activity(equilibria, totals.carbonate, totals.fixed_charge()))
-}
-
-// Whatever its other ions, and so its imbalance, an analysis has the same pH and saturation index,
-// both as it is and after any doses.
-pub proof fn imbalance_never_changes_ph(
-  equilibria: Equilibria,
-  a: Analysis,
-  b: Analysis,
-  doses: Doses,
-) {
-  require identical(b, Analysis { ..a, other_ions: b.other_ions })
-
-  claim if RawWater(equilibria, a) returns x and RawWater(equilibria, b) returns y {
-    reads_the_same(x.water, y.water)
-      and reads_the_same(x.water.dosed(equilibria, doses), y.water.dosed(equilibria, doses))
-  }
-}
-
-spec fn reads_the_same(a: Water, b: Water) -> Bool {
-  identical(a.ph, b.ph) and identical(a.saturation_index, b.saturation_index)
 }
 
 fn net_charge_at(

@@ -1,6 +1,8 @@
 // Why the forms of carbonate obey mass action and add up, although each has its own quotient.
 part of equilibrium
 
+spec fn agree(a: F64, b: F64) -> Bool { (a - b).abs() <= 1e-13 * b }
+
 spec fn is_within(a: F64, b: F64, error: F64) -> Bool { (a - b).abs() <= error }
 
 // Bicarbonate's divisor is `ratios`. It and another form are in the ratio of their divisors.

@@ -21,6 +21,7 @@ spec fn fed(lime: MgPerL, acid: MgPerL) -> Doses {
   Doses { lime: F64(lime.units) / 74_093_000.0, acid: F64(acid.units) / 36_461_000.0 }
 }
 
+// Returns true if the water is within the whole tolerance, 1e-6, of both targets.
 spec fn is_on_target(water: Water, ranges: Ranges) -> Bool {
   is_nearly_inside(water.ph, ranges.ph)
     and is_nearly_inside(water.saturation_index, ranges.saturation_index)
