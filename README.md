@@ -232,7 +232,7 @@ the index and lowers the net charge.
 
 **Only tested:**
 - That the formulas are right, and that the long report shows the right figures, including the doses
-  in mg/L. test/reference.py compares every figure, and each obstacle, with a separate model in
+  in mg/L. test/two_numbers.py compares every figure, and each obstacle, with a separate model in
   60-digit arithmetic.
 - That targets get doses whenever some come within 5e-7 of both, and that the search finds those.
 - That no doses that land in both ranges use less lime or less acid, and that one chemical is used

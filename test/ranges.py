@@ -1,5 +1,5 @@
 #!/usr/bin/env python3
-"""Checks the built program's answers for ranges against the model in reference.py.
+"""Checks the built program's answers for ranges against the model in helpers/model.py.
 
 This doesn't work out the least doses as the program does. It tries rival doses at many pH values,
 and looks for some that land in both ranges with less of a chemical. To try more cases than usual,
@@ -11,19 +11,14 @@ import sys
 from decimal import Decimal
 
 sys.dont_write_bytecode = True
-from reference import (
-    ROUNDING, TARGET_TOLERANCE, TEN, Model, check, check_analysis, check_too_extreme,
-    check_treated_water, check_warnings, example, extreme_water, number_after, plant_water,
-    run_program, water_without, with_ions, with_target,
+from helpers.checks import (
+    check_analysis, check_numbers, check_too_extreme, check_treated_water, check_warnings,
 )
-
-INFINITY = Decimal("Infinity")
-
-
-def ends(target):
-    if isinstance(target, dict):
-        return target.get("min", -INFINITY), target.get("max", INFINITY)
-    return target, target
+from helpers.model import INFINITY, ROUNDING, TARGET_TOLERANCE, TEN, Model, ends
+from helpers.program import number_after, run_program
+from helpers.waters import (
+    example, extreme_water, plant_water, water_without, with_ions, with_ranges, with_target,
+)
 
 
 def least_doses_at(model, ph, least_index):
@@ -81,7 +76,7 @@ def check_corner(problem, run, ph_end, index_end):
     corner = with_target(problem, ends(ph)[ph_end], ends(index)[index_end])
     as_numbers = run_program(json.dumps(corner))
     assert (run.returncode, run.stdout) == (as_numbers.returncode, as_numbers.stdout)
-    check(corner)
+    check_numbers(corner)
 
 
 def check_ranges(problem):
@@ -114,16 +109,6 @@ def check_ranges(problem):
         raise
 
 
-def widened(number):
-    low, high = number - random.uniform(0, 1), number + random.uniform(0, 1)
-    both = {"min": low, "max": high}
-    return random.choice([both, both, {"min": low}, {"max": high}, {}, number])
-
-
-def with_ranges(problem):
-    return with_target(problem, *map(widened, problem["target"].values()))
-
-
 def main():
     random.seed(1)
     count = int(sys.argv[1]) if len(sys.argv) > 1 else 300
@@ -144,5 +129,4 @@ def main():
     assert answers == every_answer | {"beyond precision"}, answers
 
 
-if __name__ == "__main__":
-    main()
+main()

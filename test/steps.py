@@ -1,5 +1,5 @@
 #!/usr/bin/env python3
-"""Checks the built program's answers with --step against the model in reference.py.
+"""Checks the built program's answers with --step against the model in helpers/model.py.
 
 The other scripts check the answer without the option, so this starts from that. To try more cases
 than usual, pass their number.
@@ -13,11 +13,12 @@ import sys
 from decimal import Decimal
 
 sys.dont_write_bytecode = True
-from ranges import INFINITY, ends, with_ranges
-from reference import (
-    MOLAR_MASS, TARGET_TOLERANCE, TEN, Model, check_digits, check_index, check_too_extreme,
-    check_warnings, copied_from_report, example, extreme_water, magnitude, number_after,
-    plant_water, run_program, water_without, with_ions, with_target,
+from helpers.checks import check_digits, check_index, check_too_extreme, check_warnings
+from helpers.model import INFINITY, MOLAR_MASS, TARGET_TOLERANCE, TEN, Model, ends
+from helpers.program import number_after, run_program
+from helpers.waters import (
+    copied_from_report, example, extreme_water, magnitude, nearly_on_target, plant_water,
+    taking_both, water_without, with_ions, with_ranges, with_target,
 )
 
 SLACK = Decimal("1e-9")  # for the rounding of a pH or an index
@@ -143,24 +144,6 @@ def check_steps(problem, step=None):
     except AssertionError:
         print(step, text[:2000], run.stdout, run.stderr, sep="\n")
         raise
-
-
-def nearly_on_target(problem):
-    """Returns targets that end within 1.5e-6 of the water's own pH and index, on either side."""
-    targets = []
-    for own in Model(json.dumps(problem)).forward(0, 0):
-        end = float(own) + random.uniform(-1.5e-6, 1.5e-6)
-        targets.append(random.choice([end, {"min": end}, {"max": end}, {}]))
-    return with_target(problem, *targets)
-
-
-def taking_both(problem):
-    """Returns ranges whose least doses are of both chemicals."""
-    lime = Decimal(magnitude(-5, -2.5))
-    acid = lime * Decimal(random.uniform(1, 3))
-    ph, index = map(float, Model(json.dumps(problem)).forward(lime, acid))
-    low_ph, high_index = ph - magnitude(-2, 0), index + magnitude(-2, 0)
-    return with_target(problem, {"min": low_ph, "max": ph}, {"min": index, "max": high_index})
 
 
 def check_longest_search():
