@@ -1,18 +1,20 @@
 #!/usr/bin/env python3
 """Checks that a warning that can't be written changes neither the report nor the exit code."""
+import json
 import os
 import subprocess
+import sys
 
-with open(os.path.join(os.path.dirname(__file__), "../examples/soft-water.json")) as file:
-    EXAMPLE = file.read()
+sys.dont_write_bytecode = True
+from helpers.waters import example
 
-# A piece of the example, a replacement that gets a warning, and the exit code.
+# A section of the example, its fields that are changed to get a warning, and the exit code.
 CASES = [
-    ("6.35", "4.47e-07", 0),
-    ("8.3", "7.5", 0),
-    ("0.0003", "0.003", 0),
-    ('"calcium": 0.8', '"calcium": 80', 1),
-    ("6.35", "-635", 3),
+    ("constants", {"pk1": 4.47e-07}, 0),
+    ("target", {"ph": 7.5}, 0),
+    ("analysis", {"other_ions": [{"name": "chloride", "charge": -1, "mol_per_l": 0.003}]}, 0),
+    ("activity_coefficients", {"calcium": 80}, 1),
+    ("constants", {"pk1": -635}, 3),
 ]
 
 
@@ -28,9 +30,11 @@ def run_into_broken_pipe():
         return run(stderr=pipe)
 
 
-for piece, replacement, code in CASES:
+for section, fields, code in CASES:
+    problem = example()
+    problem[section].update(fields)
     with open("water.json", "w") as file:
-        file.write(EXAMPLE.replace(piece, replacement))
+        json.dump(problem, file)
     usual = run()
     assert usual.returncode == code and usual.stderr.startswith(b"limedose: warning: "), usual
     for lost in run("2>&-"), run("2>/dev/full"), run("2<water.json"), run_into_broken_pipe():

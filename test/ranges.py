@@ -5,7 +5,6 @@ This doesn't work out the least doses as the program does. It tries rival doses 
 and looks for some that land in both ranges with less of a chemical. To try more cases than usual,
 pass their number.
 """
-import json
 import random
 import sys
 from decimal import Decimal
@@ -14,8 +13,8 @@ sys.dont_write_bytecode = True
 from helpers.checks import (
     check_analysis, check_numbers, check_too_extreme, check_treated_water, check_warnings,
 )
-from helpers.model import INFINITY, ROUNDING, TARGET_TOLERANCE, TEN, Model, ends
-from helpers.program import number_after, run_program
+from helpers.model import INFINITY, ROUNDING, TARGET_TOLERANCE, TEN, ends
+from helpers.program import checking, number_after, run_program
 from helpers.waters import (
     example, extreme_water, plant_water, water_without, with_ions, with_ranges, with_target,
 )
@@ -55,8 +54,7 @@ def check_least_doses(model, output):
             assert dose <= rival_dose + 2 * ROUNDING * charges, rival
             assert dose == 0 or rival_dose > 1e-50, rival  # The model rounds at 60 digits.
 
-    model.target["ph"] = ph
-    check_treated_water(model, output, lime, acid)
+    check_treated_water(model, output, ph, lime, acid)
     given = [name for name, dose in [("lime", lime), ("acid", acid)] if dose > 0]
     return " and ".join(given) or "nothing"
 
@@ -74,17 +72,14 @@ def check_corner(problem, run, ph_end, index_end):
     """Checks that the answer is the one for two of the ends as numbers, and that that's right."""
     ph, index = problem["target"].values()
     corner = with_target(problem, ends(ph)[ph_end], ends(index)[index_end])
-    as_numbers = run_program(json.dumps(corner))
+    as_numbers = run_program(corner)
     assert (run.returncode, run.stdout) == (as_numbers.returncode, as_numbers.stdout)
     check_numbers(corner)
 
 
 def check_ranges(problem):
     """Returns what the program answered, after checking that it's right."""
-    text = json.dumps(problem)
-    run = run_program(text)
-    try:
-        model = Model(text)
+    with checking(problem) as (model, run):
         check_warnings(model, run)
         analysis, _, answer = run.stdout.partition("\n\n")
         check_analysis(model, analysis)
@@ -104,9 +99,6 @@ def check_ranges(problem):
         else:
             check_corner(problem, run, ph_end=0, index_end=1)
         return "refused"
-    except AssertionError:
-        print(text[:2000], run.stdout, run.stderr, sep="\n")
-        raise
 
 
 def main():

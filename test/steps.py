@@ -4,7 +4,6 @@
 The other scripts check the answer without the option, so this starts from that. To try more cases
 than usual, pass their number.
 """
-import json
 import math
 import os
 import random
@@ -14,8 +13,8 @@ from decimal import Decimal
 
 sys.dont_write_bytecode = True
 from helpers.checks import check_digits, check_index, check_too_extreme, check_warnings
-from helpers.model import INFINITY, MOLAR_MASS, TARGET_TOLERANCE, TEN, Model, ends
-from helpers.program import number_after, run_program
+from helpers.model import INFINITY, MOLAR_MASS, TARGET_TOLERANCE, TEN, ends
+from helpers.program import checking, number_after, run_program
 from helpers.waters import (
     copied_from_report, example, extreme_water, magnitude, nearly_on_target, plant_water,
     taking_both, water_without, with_ions, with_ranges, with_target,
@@ -137,19 +136,14 @@ def check_answer(model, step, usual, run):
 def check_steps(problem, step=None):
     """Returns what the program answered, after checking that it's right."""
     step = Decimal(step or f"{magnitude(-3, 2):.3f}")
-    text = json.dumps(problem)
-    run = run_program(text, "--step", str(step))
-    try:
-        return check_answer(Model(text), step, run_program(text), run)
-    except AssertionError:
-        print(step, text[:2000], run.stdout, run.stderr, sep="\n")
-        raise
+    with checking(problem, "--step", str(step)) as (model, run):
+        return check_answer(model, step, run_program(problem), run)
 
 
 def check_longest_search():
     """No pair lands on the example's numbers, so the finest step goes through all 10 mg/L."""
     start = os.times().children_user
-    run = run_program(json.dumps(example()), "--step", "0.001")
+    run = run_program(example(), "--step", "0.001")
     assert "miss the targets" in run.stderr and os.times().children_user - start < 1
 
 

@@ -3,15 +3,14 @@
 
 To try more cases than usual, pass their number.
 """
-import json
 import random
 import re
 import sys
 
 sys.dont_write_bytecode = True
 from helpers.checks import check_numbers, check_targets_reached, check_warnings
-from helpers.model import TARGET_TOLERANCE, Model
-from helpers.program import number_after, run_program
+from helpers.model import TARGET_TOLERANCE
+from helpers.program import checking, number_after
 from helpers.waters import (
     balanced_water, barely_reachable, barely_solvable, copied_from_report, example, extreme_water,
     magnitude, on_target_with_absurd_constants, plant_water, rescaled, water_without, with_ions,
@@ -21,10 +20,7 @@ from helpers.waters import (
 
 def check_never_wrong(problem):
     """Returns true if the program answered. Either way, all that it printed has to be right."""
-    text = json.dumps(problem)
-    run = run_program(text)
-    try:
-        model = Model(text)
+    with checking(problem) as (model, run):
         check_warnings(model, run)
         if run.stdout:
             index = model.index(model.analysis["ph"], 0)
@@ -41,9 +37,6 @@ def check_never_wrong(problem):
         else:
             assert run.returncode == 3
         return run.returncode != 3
-    except AssertionError:
-        print(text, run.stdout, run.stderr, sep="\n")
-        raise
 
 
 def main():
@@ -68,8 +61,8 @@ def main():
 
     # Where floats can't hold the constants well enough, it may give up, but it may not refuse.
     for _ in range(count):
-        text = json.dumps(on_target_with_absurd_constants())
-        assert run_program(text).returncode in {0, 3}, text
+        with checking(on_target_with_absurd_constants()) as (_, run):
+            assert run.returncode in {0, 3}
 
     # Out to the ends of a float's range, an answer is right or isn't given. Well inside, it's
     # given.

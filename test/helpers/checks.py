@@ -1,10 +1,9 @@
 """Checks of what the program printed against the model. Each fails by an assertion."""
-import json
 import re
 from decimal import Decimal
 
-from .model import CHARGE_TOLERANCE, MOLAR_MASS, ROUNDING, TARGET_TOLERANCE, TEN, Model
-from .program import number_after, run_program
+from .model import CHARGE_TOLERANCE, MOLAR_MASS, ROUNDING, TARGET_TOLERANCE, TEN
+from .program import checking, number_after, run_program
 from .waters import with_target
 
 DOSE_LINE = r"^  (Lime|Acid) .* (\S+) \w+/L \((\S+) mg/L"
@@ -72,7 +71,7 @@ def printed_nearest_doses(model, output):
         doses[name] = Decimal(dose)
         exact_mass = doses[name] * MOLAR_MASS[name]
         check_digits(Decimal(mass), exact_mass, ROUNDING * exact_mass)
-    assert (max if model.is_on_target() else min)(doses.values()) == 0
+    assert (max if model.is_already_within_reach() else min)(doses.values()) == 0
     return doses
 
 
@@ -80,13 +79,13 @@ def check_doses(model, output):
     read_doses = printed_doses if model.is_exactly_reachable() else printed_nearest_doses
     doses = read_doses(model, output)
     check_targets_reached(model, doses["Lime"], doses["Acid"])
-    check_treated_water(model, output, doses["Lime"], doses["Acid"])
+    check_treated_water(model, output, model.target["ph"], doses["Lime"], doses["Acid"])
 
 
-def check_treated_water(model, output, lime, acid):
+def check_treated_water(model, output, expected_ph, lime, acid):
     # H+ is printed with more digits than the pH, so it says where to compare the other species.
     ph = -(number_after("H+", output) * model.gamma["hydrogen"]).log10()
-    assert abs(ph - model.target["ph"]) <= TARGET_TOLERANCE, ph
+    assert abs(ph - expected_ph) <= TARGET_TOLERANCE, ph
     check_digits(number_after("pH", output), ph, 10 * ROUNDING)
     check_index(output, model.index(ph, lime), 10 * ROUNDING)
 
@@ -129,7 +128,7 @@ def check_way_out(problem, model, output):
         ("  At index {1}, the highest pH is {0}\n", (model.highest_ph(index), index)),
     ]:
         figures = [f"{round(figure, 6) + 0:.6f}" for figure in pair]
-        copied = run_program(json.dumps(with_target(problem, *map(float, figures))))
+        copied = run_program(with_target(problem, *map(float, figures)))
         assert copied.returncode in {0, 3}, figures
         if copied.returncode == 0:
             lines += form.format(*figures)
@@ -171,10 +170,7 @@ def check_warnings(model, run, lime=None):
 
 def check_numbers(problem):
     """Returns what the program answered, after checking that it's right."""
-    text = json.dumps(problem)
-    run = run_program(text)
-    try:
-        model = Model(text)
+    with checking(problem) as (model, run):
         check_warnings(model, run)
         analysis, _, answer = run.stdout.partition("\n\n")
         check_analysis(model, analysis)
@@ -192,6 +188,3 @@ def check_numbers(problem):
         else:
             check_way_out(problem, model, answer)
         return " and ".join(obstacles)
-    except AssertionError:
-        print(text[:2000], run.stdout, run.stderr, sep="\n")
-        raise

@@ -19,16 +19,16 @@ MOLAR_MASS = {"Lime": round(CA + 2 * (O + H)), "Acid": round(H + CL)}
 
 
 class Model:
-    def __init__(self, text):
-        problem = json.loads(text, parse_float=Decimal, parse_int=Decimal)
+    def __init__(self, problem):
+        # The numbers are the decimals that the program is given, and not the floats behind them.
+        problem = json.loads(json.dumps(problem), parse_float=Decimal, parse_int=Decimal)
         self.analysis, self.target = problem["analysis"], problem["target"]
         self.gamma = problem["activity_coefficients"]
         self.k = {name[1:]: TEN**-pk for name, pk in problem["constants"].items()}
         others = [ion["charge"] * ion["mol_per_l"] for ion in self.analysis["other_ions"]]
         self.cations = sum(charge for charge in others if charge > 0)
         self.anions = sum(-charge for charge in others if charge < 0)
-        self.imbalance = 0
-        self.imbalance = self.net_charge(self.analysis["ph"], 0, 0)
+        self.imbalance = self.charge_of_ions(self.analysis["ph"], 0, 0)
 
     def species(self, ph):
         return self.species_at_activity(TEN**-ph)
@@ -61,8 +61,12 @@ class Model:
             "Acid's anion": (-1, acid),
         }
 
+    def charge_of_ions(self, ph, lime, acid):
+        """Returns the net charge without the inert ion."""
+        return sum(z * amount for z, amount in self.ions(ph, lime, acid).values())
+
     def net_charge(self, ph, lime, acid):
-        return sum(z * amount for z, amount in self.ions(ph, lime, acid).values()) - self.imbalance
+        return self.charge_of_ions(ph, lime, acid) - self.imbalance
 
     def gross_charge(self, ph, lime, acid):
         """Returns the sum of the charges without their signs, apart from the inert ion's."""
@@ -117,7 +121,7 @@ class Model:
         offsets = [-REACH, 0, REACH]
         return any(min(self.needed(a, b).values()) >= 0 for a in offsets for b in offsets)
 
-    def is_on_target(self):
+    def is_already_within_reach(self):
         ph, index = self.analysis["ph"], self.index(self.analysis["ph"], 0)
         misses = ph - self.target["ph"], index - self.target["saturation_index"]
         return max(map(abs, misses)) <= REACH

@@ -52,7 +52,7 @@ def water_without(amount):
 
 def balanced_water():
     problem = plant_water()
-    imbalance = float(Model(json.dumps(problem)).imbalance)
+    imbalance = float(Model(problem).imbalance)
     ion = {"name": "ion", "charge": -1 if imbalance > 0 else 1, "mol_per_l": abs(imbalance)}
     problem["analysis"]["other_ions"].append(ion)
     return problem
@@ -62,12 +62,12 @@ def barely_reachable():
     """Returns targets that take doses about the size of rounding, of which neither is negative."""
     problem = plant_water()
     problem["analysis"]["total_carbonate_mol_per_l"] = magnitude(-5, -3)
-    model = Model(json.dumps(problem))
+    model = Model(problem)
     ph = model.analysis["ph"]
     lime = model.analysis["calcium_mol_per_l"] * ROUNDING * Decimal(random.uniform(0.95, 1.1))
     ph = float(ph + Decimal("1.99") * lime / model.buffer(ph))
     problem["target"] = {"ph": ph, "saturation_index": float(model.index(Decimal(repr(ph)), lime))}
-    return problem if min(Model(json.dumps(problem)).needed().values()) >= 0 else barely_reachable()
+    return problem if min(Model(problem).needed().values()) >= 0 else barely_reachable()
 
 
 def copied_from_report(problem):
@@ -75,7 +75,7 @@ def copied_from_report(problem):
     dose = Decimal(magnitude(-12, -2))
     has_calcium = problem["analysis"]["calcium_mol_per_l"] > 0
     doses = [(dose, 0), (0, dose), (0, 0)] if has_calcium else [(dose, 0)]
-    ph, index = Model(json.dumps(problem)).forward(*random.choice(doses))
+    ph, index = Model(problem).forward(*random.choice(doses))
     problem["target"] = {"ph": float(round(ph, 6)), "saturation_index": float(round(index, 6))}
     return problem
 
@@ -84,7 +84,7 @@ def barely_solvable():
     """Returns targets that take 1 to 10,000 mol/L of lime, which is where floats give out."""
     problem = plant_water()
     problem["analysis"]["total_carbonate_mol_per_l"] = magnitude(-8, 0)
-    model = Model(json.dumps(problem))
+    model = Model(problem)
     index = model.index(model.target["ph"], Decimal(magnitude(0, 4)))
     problem["target"]["saturation_index"] = float(index)
     return problem
@@ -95,10 +95,10 @@ def on_target_with_absurd_constants():
     problem = plant_water()
     for name, limit in {"pk1": 100, "pk2": 100, "pksp": 10_000}.items():
         problem["constants"][name] += random.choice([0, random.uniform(-limit, limit)])
-    model = Model(json.dumps(problem))
+    model = Model(problem)
     index = math.nextafter(float(model.index(model.analysis["ph"], 0)), math.inf)
     problem["target"] = {"ph": problem["analysis"]["ph"], "saturation_index": index}
-    assert min(Model(json.dumps(problem)).needed().values()) >= 0
+    assert min(Model(problem).needed().values()) >= 0
     return problem
 
 
@@ -160,7 +160,7 @@ def with_ranges(problem):
 def nearly_on_target(problem):
     """Returns targets that end within 1.5e-6 of the water's own pH and index, on either side."""
     targets = []
-    for own in Model(json.dumps(problem)).forward(0, 0):
+    for own in Model(problem).forward(0, 0):
         end = float(own) + random.uniform(-1.5e-6, 1.5e-6)
         targets.append(random.choice([end, {"min": end}, {"max": end}, {}]))
     return with_target(problem, *targets)
@@ -170,6 +170,6 @@ def taking_both(problem):
     """Returns ranges whose least doses are of both chemicals."""
     lime = Decimal(magnitude(-5, -2.5))
     acid = lime * Decimal(random.uniform(1, 3))
-    ph, index = map(float, Model(json.dumps(problem)).forward(lime, acid))
+    ph, index = map(float, Model(problem).forward(lime, acid))
     low_ph, high_index = ph - magnitude(-2, 0), index + magnitude(-2, 0)
     return with_target(problem, {"min": low_ph, "max": ph}, {"min": index, "max": high_index})
