@@ -1,12 +1,25 @@
 # limedose
 
-Calculates the doses of lime and strong acid that bring water to a target pH and calcium carbonate
-saturation index, or says which chemical makes that impossible. Either target may be a range.
+limedose is a command for the chemist at a water treatment plant. You give it a water analysis, a
+target pH and a target saturation index. It tells you how much lime (calcium hydroxide) and strong
+acid to add, or which chemical makes those targets impossible.
+
+The saturation index says whether water tends to dissolve calcium carbonate or to deposit it. Below
+0, the water dissolves it, and can attack concrete. Above 0, it deposits scale, which clogs pipes.
+So a plant usually aims near 0. The index is the base-ten logarithm of calcium activity times
+carbonate activity, divided by the solubility product.
+
+## Getting doses
+
+Build the command in this folder, and run it on the example, which is a soft water that's to be
+brought to pH 8.3 and an index of 0.2. For your own water, copy that file and change
+[its fields](#input).
 
     stet build -o tmp/limedose
     tmp/limedose examples/soft-water.json
 
-The [report](examples/soft-water.txt) begins like this, and goes on to list the treated water's ions.
+It prints the [long report](examples/soft-water.txt), which begins like this, and goes on to list
+the treated water's ions.
 
     Water as analyzed
       pH                7.200000
@@ -21,7 +34,18 @@ The [report](examples/soft-water.txt) begins like this, and goes on to list the 
       pH                8.300000
       Saturation index  0.200000
 
-To work to a band, give ranges, as [examples/band.json](examples/band.json) does for the same water:
+Positive and negative charges seldom balance in a real analysis. The difference is reported, and is
+carried through the calculation as an inert ion, which takes part in no reaction.
+
+The doses meet both targets within 1e-6. That holds for the long report's mol/L and eq/L. Its mg/L
+are rounded to the nearest, and can miss: in one poorly buffered water, they gave pH 7.495574 where
+at least 7.5 was wanted. If you dose in mg/L, use [`--step`](#doses-in-steps), which gives a short
+report whose mg/L do meet the targets.
+
+### Ranges
+
+Either target may be a range. [examples/band.json](examples/band.json) is the same water with these
+targets:
 
     "target": {"ph": {"min": 7.5, "max": 8.5}, "saturation_index": {"min": 0, "max": 0.3}},
 
@@ -37,14 +61,15 @@ You get the least lime and the least acid that land inside both, which here is l
 
 The least doses land on a range's edge, as this index does. If you want a margin, narrow the range.
 
-Doses meet both targets within 1e-6. That holds for this long report's mol/L and eq/L, and for the
-short report's mg/L. The long report's mg/L are rounded to the nearest, and can miss: in one poorly
-buffered water, they gave pH 7.495574 for a `min` of 7.5. If you dose in mg/L, use
-[`--step`](#doses-in-steps), which gives the short report.
+### When no doses will do
 
-A file of `-` is standard input. The same water can't have a pH of 8.3 with an index of 0:
+Some targets would take a negative dose. The example's water can't have a pH of 8.3 with an index of
+0, so the command refuses, and offers targets that it can reach. A file name of `-` means standard
+input.
 
     sed 's/"saturation_index": 0.2/"saturation_index": 0/' examples/soft-water.json | tmp/limedose -
+
+After the water as analyzed, it prints this:
 
     No doses can reach these targets.
       Acid is an obstacle: it would take -1.3888137225875538e-04 eq/L (-5.064 mg/L as HCl).
@@ -57,6 +82,8 @@ A file of `-` is standard input. The same water can't have a pH of 8.3 with an i
 Either line's pair gets doses if you copy it as your targets. For ranges, the first line starts from
 the pH's `min` and the second from the index's `max`. A line is left out if its numbers are too
 extreme to get doses.
+
+### Exit codes
 
 | Exit code | Meaning |
 |-|-|
@@ -83,8 +110,9 @@ The report is short. It has the water as analyzed, and then the water that these
       pH                8.395573
       Saturation index  0.167383
 
-Water that's already within 1e-6 of both targets gets 0 of each, even if the long report would give
-it a trace of a dose.
+Water that's already within 1e-6 of both targets is never given a step. Where the long report would
+give it a trace of a dose, the short report gives 0 of each. But water that's between 6e-7 and 1e-6
+off its targets can be refused, even with `--step`.
 
 Doses in steps still have to land, which is to meet both targets within 1e-6. If it takes both
 chemicals, the rounded doses seldom do, so other multiples of the step then count too. Each dose may
@@ -100,8 +128,8 @@ without it.
 
 ## Input
 
-Copy [examples/soft-water.json](examples/soft-water.json). Every field is required, apart from a
-range's ends, and an unknown one is an error.
+The input is a JSON file like [examples/soft-water.json](examples/soft-water.json). Every field is
+required, apart from a range's ends, and an unknown one is an error.
 
 | Section | Fields |
 |-|-|
@@ -144,6 +172,11 @@ those that come closest, which are of one chemical. Water that's already that cl
 So targets that are copied from a report's six decimals aren't refused. Doses always meet both
 targets within 1e-6, and if none can, you're refused.
 
+A refusal rests on this argument: more calcium raises the index and the net charge, acid lowers the
+net charge, and a higher pH raises the index and lowers the net charge. So lime is an obstacle if,
+at the target pH, the index is too high with none added. Acid is one if there's too little positive
+charge with none added, even with more calcium than the index allows.
+
 For ranges, both doses rise with the index and fall with the pH, so the same doses have the least of
 each:
 
@@ -160,96 +193,63 @@ to change the ionic strength much, they'll be less accurate. Lime just under its
 still shift them. For the example's water with 144 mg/L of lime and 139 of acid, the Davies equation
 puts the index about 0.1 below the one that's printed.
 
-## What's proved, checked and tested
+## What's proved, and what's only tested
 
-The proofs cover any answer that you get, but don't rule out exit 3 in place of an answer.
-They also stop at logarithms and powers, so the formulas for activity, pH, the saturation index and
-the doses are only tested. So is turning a number into the figure that's printed.
+A rule that's **proved** holds for every input, and `stet prove` confirms that. A rule that's
+**checked** is one that the program tests on its own answer in every run, and it's proved not to
+skip that test. A rule that's **only tested** has been tried on many waters by
+`stet test --scripts`, which compares the reports with a separate model in 60-digit arithmetic.
 
-**Proved:**
-- You're never given a negative dose. You're only refused if a dose that the solver worked out is
-  negative, or the water has no carbonate.
-- If both targets are numbers, and neither exact dose is negative, you get those doses. If one is
-  negative but the water is already within 5e-7 of both targets, you get exactly 0 of each. Two
-  ranges with equal ends get the same answer as those numbers.
-- For other ranges, water that's already inside both gets exactly 0 of each.
-- If ranges get both chemicals, the doses are those for one end of each range, taken as numbers.
-  Lime or acid is only blamed if it would be for the pH's `min` and the index's `max`.
-- Carbonate is blamed just when the water has none and the index is a number or has a `min`.
-- A refusal for a negative dose names each chemical whose dose is below 0, and not one whose dose is
-  0 or more.
-- The inert ion cancels exactly the imbalance that's reported, and the report rightly calls it an
-  anion, a cation or none. That imbalance is positive minus negative charge in the water as
-  analyzed, or 0 if that's within 1e-14 of their sum.
-- The other ions and the imbalance don't change the pH or the saturation index, before or after any
-  doses, or the doses that the solver works out.
-- The sums of charge count each ion once, with its own charge, to 14 digits of their total, for
-  amounts up to a million mol/L. Adding up your list of `other_ions` is only tested.
-- Dosing adds the lime to the calcium and the acid to its anion, and leaves total carbonate, the
-  other ions and the inert ion as they were.
-- Before and after treatment, the three carbonate species obey mass action and add up to the total,
-  to 13 digits, for pH -1 to 15, total carbonate of 1e-15 to 100 mol/L, and constants of 1e-15 to 1
-  after correction for activity. There H+ and OH- match the pH too, if hydrogen's coefficient is
-  0.01 to 100 and water's constant is 1e-20 to 1.
-- With `--step`, water that's already within 1e-6 of both targets never gets a step. Unless it's
-  refused or gets exit 3, it gets 0 of each, or the long report if its balance can't be confirmed.
-- For other water, doses in steps are the solver's doses, each rounded up to the next multiple of
-  the step. They're only higher multiples if those miss and both are above 0, and each is then
-  within 10 mg/L of the solver's. A dose of 0 stays 0.
-- The short report has the doses in steps, and the pH and the index that they give.
-- Steps are only judged to miss the targets if the rounded doses are more than 1e-6 off, and you
-  then get the long report. That no higher pair would land is only tested.
-- The command solves the problem that it read, and prints the analysis first. If the output can be
-  written, the report ends with the solver's answer, and the exit code is 0 for doses and 1 for a
-  refusal. A problem that gets no answer never exits with 0 or 1.
-- No input is accepted with an other ion that has one of the six names that Input lists.
-- A warning never goes to standard output. Carrying on when standard error is closed, full or a
-  broken pipe is only tested.
-- The lime's warning applies just when you're given more than 0.002 mol/L. For doses in steps, it
-  goes by the dose in the short report.
-- The solver always ends, and the program never panics.
+The proofs stop at logarithms and powers. So the formulas for activity, pH, the saturation index and
+the doses are only tested. The checks use the same formulas, so a mistake in one could pass them,
+and their allowances for rounding are estimates. No proof rules out exit 3 in place of an answer.
 
-**Checked on every run,** and proved not to be skipped. If a check fails, the program exits with 3,
-except as noted.
-- Before any doses are given, the program solves forward from them, without looking at the targets.
-  The pH and the index must be within 1e-6 of the numbers or ranges, and the ions' charges, with the
-  inert ion that was reported, must balance within 1e-10 eq/L.
-- For ranges, lime alone must stop within 1e-6 of a `min`, and acid alone within 1e-6 of a `max`.
-  That leaves out doses for one end of each range, taken as numbers, and lime below 1e-307 mol/L.
-- Before lime or acid is blamed, the program tries the water at the target pH. For lime, the index
-  must be too high with none added. For acid, there must be too little positive charge with none
-  added, even with more calcium than the index allows. One of the two must also hold for a pH that's
-  lower and an index that's higher, each by at least 5e-7, or the closest doses are tried instead.
-- Each pair that a refusal offers is solved first, and must get doses. If it doesn't, its line is
-  left out, and the exit code is still 1.
-- Doses in steps are solved forward again, and get the first of these checks. With 0 of each, it's
-  the water as analyzed that's checked. If no steps pass, you get the unrounded doses and a warning.
+**The doses reach your targets.** It's proved that no dose is negative. The doses are checked by
+solving forward from them: both targets must be met within 1e-6, and the charges must balance within
+1e-10 eq/L. If they don't, you get exit 3 and no doses.
 
-The checks use the solver's own formulas for the species and the index, so a mistake in those would
-pass them. That a refusal's check rules out all doses also rests on an argument, which isn't proved:
-more calcium raises the index and the net charge, acid lowers the net charge, and a higher pH raises
-the index and lowers the net charge.
+**You aren't told to add more than you need.** It's proved that two numbers get the exact doses if
+neither is negative, and otherwise get 0 of each if the water is already within 5e-7 of both. It's
+proved that water inside both ranges gets 0 of each, unless both have equal ends and count as
+numbers. Other ranges get the answer for one end of each, or else one chemical, which is checked to
+stop within 1e-6 of a range's near end, unless it's lime below 1e-307 mol/L. That no smaller doses
+would land is only tested.
 
-**Only tested:**
-- That the formulas are right, and that the long report shows the right figures, including the doses
-  in mg/L. test/two_numbers.py compares every figure, and each obstacle, with a separate model in
-  60-digit arithmetic.
-- That targets get doses whenever some come within 5e-7 of both, and that the search finds those.
-- That no doses that land in both ranges use less lime or less acid, and that one chemical is used
-  whenever it will do. test/ranges.py looks for such doses in the same model.
-- That a refusal's pairs are the lowest index and the highest pH, that they're printed as they were
-  solved, and that a line is only left out if it would get no doses.
-- That higher steps are found whenever a pair lands, and have the least lime and then the least
-  acid. One test tries every pair, and test/steps.py works back from the targets in the model.
-- That doses in steps are only called too extreme if they are, and that the short report's pH and
-  index are right to six decimals. test/steps.py solves forward from the printed doses in the model.
-- That the checks allow for rounding, so that numbers too extreme for a float get no answer and not
-  a wrong one. The allowances are estimates, and not proved bounds.
-- That the program doesn't give up needlessly. For pH -1 to 15 and realistic constants, the model
-  accepts exit 3 only for reachable targets whose charges come to 5,000 eq/L or more, or to ten
-  million times the water's buffer capacity. Ordinary water can get it for far-off targets, as the
-  example does for pH 3 with an index of 0.
-- When the first four warnings apply, and that all warnings are written, in order and in the right
-  words.
-- Reading the input and the step, formatting the numbers, the words that name an obstacle, the rest
-  of the report's wording, and which of exit codes 2 to 4 an error gets.
+**A refusal names the obstacle.** It's proved that a refusal names just the chemicals whose
+doses came out negative, or else carbonate, when the water has none and the index is a number or has
+a `min`. Before lime or acid is blamed, the water is checked at the target pH, and again with both
+targets eased by at least 5e-7. That this rules out all doses rests on the argument under
+[Method](#method), so it's only tested that you're never refused when some come within 5e-7. Each
+pair that a refusal offers is checked to get doses. That it's the best pair is only tested.
+
+**Steps give the water that's shown.** It's proved that the short report's doses are multiples of
+your step, and that its pH and index are worked out from them. Water within 1e-6 of both targets
+never gets a step. Other water's doses are rounded up, and only go higher if those miss and both are
+above 0, and then to no more than 10 mg/L above the least. Steps are checked like any doses, but if
+none pass, you get the long report. That the least higher pair is found, whenever one lands, is only
+tested.
+
+**An imbalance doesn't change your doses.** It's proved that the inert ion cancels exactly the
+imbalance that's reported, which is 0 if it's within 1e-14 of the charges. It's also proved that the
+other ions change neither the pH, the index nor the long report's doses. Adding up your list of them
+is only tested.
+
+**Nothing is lost or made up.** It's proved that treatment adds only what's dosed, and that the sums
+of charge count each ion once, to 14 digits, for amounts up to a million mol/L. The three carbonate
+species are proved to obey mass action and add up to their total, to 13 digits, for pH -1 to 15,
+total carbonate of 1e-15 to 100 mol/L, and constants of 1e-15 to 1 after correction for activity.
+There H+ and OH- match the pH too, if hydrogen's coefficient is 0.01 to 100 and water's constant is
+1e-20 to 1.
+
+**The report answers your problem.** It's proved that the command solves the problem that it read,
+that the solver always ends, and that the program never panics. If the report can be written, it's
+proved to end with that answer, with exit code 0 for doses and 1 for a refusal. It's also proved
+that the six names under [Input](#input) are never accepted, that warnings stay off standard output,
+and that the lime's warning applies just when you're given more than 0.002 mol/L. Reading the input,
+printing the figures, the wording, the other warnings, carrying on when a warning can't be written,
+and the choice among exit codes 2 to 4 are only tested.
+
+**It seldom gives up.** This is only tested. For pH -1 to 15 and realistic constants, the tests
+accept exit 3 only for reachable targets whose charges come to 5,000 eq/L or more, or to ten million
+times the water's buffer capacity. Ordinary water can get it for far-off targets, as the example
+does for pH 3 with an index of 0.
